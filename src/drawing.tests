@@ -1,0 +1,80 @@
+import ./board { has }
+
+const english: Str = embed "../puzzles/english.txt"
+const triangle: Str = embed "../puzzles/triangle.txt"
+
+fn problem_in(file: Str) -> (Int, Problem)? {
+  _ = parse(file) catch e { return (e.line, e.problem) }
+  none
+}
+
+fn draw_pegs(board: Board, pegs: Holes) -> Text {
+  draw(board, hole => if has(pegs, hole) { "o" } else { "." })
+}
+
+test "the English board" {
+  puzzle = parse(english)
+  expect puzzle.board.size() == 33 and puzzle.board.jumps.size == 76
+  expect puzzle.finish == only(16) and puzzle.start == only(33) - 1 - only(16)
+}
+
+test "comments, indentation, CR LF and a byte-order mark change nothing" {
+  expect parse("\u{feff}square # grid\r\n start\r\n\r\n  o\r\n# note\r\n  o\r\nfinish\r\n.\r\no")
+    == parse("square\nstart\no\no\nfinish\n.\no\n")
+}
+
+test "a blank line is a gap that no peg can cross" {
+  expect parse("square\nstart\no\n\no\n.\nfinish\n.\n\n.\no").board.jumps.is_empty()
+}
+
+test "an unclear drawing is refused" {
+  expect problem_in("") == (1, :no_grid)
+  expect problem_in("\nround\n") == (2, :no_grid)
+  expect problem_in("square\n") == (1, :no_start)
+  expect problem_in("square\nfinish\no\nstart\no") == (2, :no_start)
+  expect problem_in("square\nstart\no") == (3, :no_finish)
+  expect problem_in("square\nstart\no x\nfinish\no") == (3, :unknown_symbol)
+  expect problem_in("square\nstart\n\to\nfinish\no") == (3, :unknown_symbol)
+  expect problem_in("square\nstart\noo.\nfinish\n..o") == (3, :crowded)
+  expect problem_in("square\nstart\no o\n o\nfinish\no") == (4, :off_square)
+  expect problem_in("triangular\nstart\no o\no o\nfinish\no") == (4, :off_triangular)
+  expect problem_in("square\nstart\no\nfinish\n") == (4, :no_holes)
+  expect problem_in("square\nstart\no o\nfinish\no\no") == (4, :different_holes)
+}
+
+test "a board can have 64 holes in any shape, but not 65" {
+  expect parse("square\nstart\n{"o ".repeat(64)}\nfinish\n{". ".repeat(64)}").start == ~u64(0)
+  expect problem_in("square\nstart\n{"o\n".repeat(65)}finish\n.") == (67, :too_many_holes)
+}
+
+test "wide labels keep the board's shape" {
+  expect draw(parse(triangle).board, hole => "{hole + 1}")
+    == [
+      "           1\n",
+      "         2   3\n",
+      "       4   5   6\n",
+      "     7   8   9  10\n",
+      "  11  12  13  14  15\n",
+    ].join("")
+}
+
+test "what's drawn reads back the same" (grid: Grid, shape: u32, start: u32, finish: u32) {
+  var places: List<Place> = [Place { row: 0, column: 0 }]
+  for cell in 1..32 {
+    row = cell / 6
+    column = 2 * (cell % 6) + if grid is :triangular { row } else { 0 }
+    if not has(shape, cell) { places.push(Place { row, column }) }
+  }
+
+  holes = only(places.size) - 1
+  puzzle = Puzzle { board: Board(grid, places), start: start & holes, finish: finish & holes }
+  drawings = [puzzle.start, puzzle.finish].map(pegs => draw_pegs(puzzle.board, pegs))
+  expect parse("{grid}\nstart\n{drawings[0]}finish\n{drawings[1]}") == puzzle
+}
+
+test "a damaged file is read or refused, without a panic" (position: u16, new_byte: u8?) {
+  var file = copy triangle.bytes
+  index = Int(position) % file.size
+  if new_byte is some(byte) { file[index] = byte } else { file.truncate(index) }
+  _ = problem_in(file.utf8_lossy())
+}
