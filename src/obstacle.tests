@@ -1,0 +1,30 @@
+import ./drawing
+
+fn row(start: Str, finish: Str) -> Puzzle {
+  drawing.parse("square\nstart\n{start}\nfinish\n{finish}") catch _ { panic("bad drawing") }
+}
+
+test "a puzzle needs pegs to spare, a first jump and a last one" {
+  expect Obstacle.too_few_pegs.blocks(row("o o .", ". o o"))
+  expect Obstacle.no_first_jump.blocks(row("o . o", ". . o"))
+  expect Obstacle.no_last_jump.blocks(row("o o .", ". o ."))
+  for obstacle in [Obstacle.too_few_pegs, :no_first_jump, :no_last_jump] {
+    expect not obstacle.blocks(row("o o .", ". . o"))
+    expect not obstacle.blocks(row("o o o", "o o o"))
+  }
+}
+
+test "a parity class has to hold for every jump, and tell the start from the finish" {
+  puzzle = row("o o . .", ". . . o")
+  expect Obstacle.parity([1, 1, 0, 1]).blocks(puzzle)
+  expect not Obstacle.parity([1, 1, 0, 0]).blocks(row("o o . .", "o . . ."))
+  expect not Obstacle.parity([0, 1, 1, 0]).blocks(row("o o . .", ". . o ."))
+}
+
+test "a weighting has to hold for every jump, and favor the finish" {
+  puzzle = row("o o . . .", ". . . . o")
+  expect Obstacle.pagoda([0, 1, 1, 1, 2]).blocks(puzzle)
+  expect not Obstacle.pagoda([0, 1, 1, 1, 3]).blocks(puzzle)
+  expect not Obstacle.pagoda([0, 1, 1, 1, 1]).blocks(puzzle)
+  expect not Obstacle.pagoda([0, 1, 1, 1]).blocks(puzzle)
+}
