@@ -1,13 +1,23 @@
 // pegjump [FILE]
 //
-// Reads a peg-jumping puzzle, and prints its board with the holes numbered.
+// Reads a peg-jumping puzzle, and prints its solution or the reason that it has none.
 import cli
 import io
 import ./drawing
+import ./report
+import ./solver { Verdict }
 
 const exit_trouble = 2
 
-// Reads a peg-jumping puzzle from FILE or standard input.
+table exit_code(verdict: Verdict) -> u8 {
+  :solved(_)  => 0
+  :blocked(_) => 1
+  :undecided  => 3
+}
+
+// Solves the peg-jumping puzzle that's drawn in FILE or on standard input, or shows that it's
+// impossible. Exits with 0 if it's solved, 1 if it's impossible, 2 for bad input and 3 if it's
+// undecided.
 data Options { file: cli.FileOrDash? }
 
 Options is cli.Cli { file as "FILE" }
@@ -22,9 +32,10 @@ fn main() -> u8 {
     return io.report(exit_trouble, "pegjump: line {e.line}: {e.problem.message}")
   }
 
-  io.write_stdout(drawing.draw(puzzle.board, hole => "{hole + 1}")) catch e {
+  verdict = solver.decide(puzzle)
+  io.write_stdout(report.text(puzzle, verdict)) catch e {
     return io.report(exit_trouble, "pegjump: the output is incomplete: {e}")
   }
 
-  0
+  exit_code(verdict)
 }

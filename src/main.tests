@@ -1,7 +1,7 @@
 // These tests run the real main on a simulated machine.
 import server/scenarios { CommandResult, run_command }
 
-const short_row = "square\nstart\no o . o\nfinish\n. o . .\n"
+const short_row = "square\nstart\no o . .\nfinish\n. . . o\n"
 
 fn with_tool(scene: fn()) {
   scenarios.run(main, autostart: false, files: [("row.txt", short_row)], scene)
@@ -9,8 +9,8 @@ fn with_tool(scene: fn()) {
 
 test "a puzzle is read from a file or from standard input" with scenarios {
   with_tool(() => {
-    expected = CommandResult { stdout: "  1 2 3 4\n" }
-    expect run_command("row.txt") == expected
+    expected = run_command("row.txt")
+    expect expected.exit_code == 1
     expect run_command("", input: short_row) == expected
     expect run_command("-", input: short_row) == expected
   })
@@ -26,5 +26,49 @@ test "bad input exits with 2" with scenarios {
     }
 
     expect run_command("--fast").exit_code == 2
+  })
+}
+
+// Takes the rows of each drawing with slashes between them.
+fn run_square(start: Str, finish: Str) -> CommandResult {
+  run_command("", input: "square\nstart\n{start}\nfinish\n{finish}\n".replace("/", "\n"))
+}
+
+fn printed(exit_code: u8, lines: [Str]) -> CommandResult {
+  CommandResult { exit_code, stdout: lines.join("\n") + "\n" }
+}
+
+test "a puzzle that starts at its finish is solved" with scenarios {
+  with_tool(() => {
+    expect run_square("o o", "o o") == printed(0, ["Solved in 0 jumps: the start is the finish."])
+  })
+}
+
+test "the simplest obstacles are put in words" with scenarios {
+  with_tool(() => {
+    expect run_square("o o .", "o o o") == printed(1, [
+      "Impossible, by counting pegs. Every jump removes one.",
+      "The start has 2 and the finish has 3.",
+    ])
+    expect run_square("o o o", "o . .")
+      == printed(1, ["Impossible: no jump can be made from the start."])
+    expect run_square("o o .", ". . .") == printed(1, [
+      "Impossible: no jump can end in the finish.",
+      "A jump leaves a peg in line with two empty holes, and the finish has no such peg.",
+    ])
+  })
+}
+
+test "a parity class is drawn" with scenarios {
+  with_tool(() => {
+    expect run_square("o o . .", ". . . o") == printed(1, [
+      "Impossible, by a parity class. Count the pegs in the holes marked x:",
+      "",
+      "  x x . x",
+      "",
+      "Every jump touches two marked holes or none, so the count stays odd or stays even.",
+      "This was checked for all 4 possible jumps.",
+      "The count is 2 at the start and 1 at the finish.",
+    ])
   })
 }

@@ -1,8 +1,6 @@
-import ./drawing
+import ./samples
 
-fn row(start: Str, finish: Str) -> Puzzle {
-  drawing.parse("square\nstart\n{start}\nfinish\n{finish}") catch _ { panic("bad drawing") }
-}
+fn row(start: Str, finish: Str) -> Puzzle { samples.drawn(:square, start, finish) }
 
 test "a puzzle needs pegs to spare, a first jump and a last one" {
   expect Obstacle.too_few_pegs.blocks(row("o o .", ". o o"))

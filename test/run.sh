@@ -18,9 +18,9 @@ expect_text() {
   grep -qF -- "$2" "$1" || { echo "expected '$2' in $1, but got: $(cat "$1")"; exit 1; }
 }
 
-printf 'square\nstart\no o .\nfinish\n. . o\n' > row.txt
-expect_exit 0 "$PROGRAM" row.txt
-expect_text out '1 2 3'
+printf 'square\nstart\no o .\nfinish\no . .\n' > row.txt
+expect_exit 1 "$PROGRAM" row.txt
+expect_text out 'parity class'
 
 expect_exit 2 "$PROGRAM" missing
 expect_text err 'no such file or folder'

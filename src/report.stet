@@ -1,0 +1,62 @@
+// Words a verdict, with all that a reader needs to check it.
+import ./board { Board, Jump, Puzzle }
+import ./drawing { draw }
+import ./obstacle { Obstacle, weigh }
+import ./solver { Verdict }
+
+pub fn text(puzzle: Puzzle, verdict: Verdict) -> Text {
+  match verdict {
+    :solved(jumps) => solution(puzzle.board, jumps)
+    :blocked(found) => impossibility(puzzle, found)
+    :undecided => "Undecided: no short proof was found.\n"
+  }
+}
+
+fn solution(board: Board, jumps: [Jump]) -> Text {
+  if jumps.is_empty() { return "Solved in 0 jumps: the start is the finish.\n" }
+  var out =
+    "Solved in {jumps.size.with_noun("jump", "jumps")}. The holes are numbered like this:\n\n"
+  out.add("{draw(board, hole => "{hole + 1}")}\n")
+  for index, jump in jumps {
+    count = "{index + 1}".pad_start(2)
+    out.add("{count}. {jump.from + 1} over {jump.over + 1} to {jump.to + 1}\n")
+  }
+
+  out
+}
+
+fn impossibility(puzzle: Puzzle, found: Obstacle) -> Text {
+  Puzzle { board, start, finish } = puzzle
+  checked = "This was checked for all {board.jumps.size} possible jumps."
+  match found {
+    :too_few_pegs => """
+      Impossible, by counting pegs. Every jump removes one.
+      The start has {start.count_ones()} and the finish has {finish.count_ones()}.
+
+      """
+    :no_first_jump => "Impossible: no jump can be made from the start.\n"
+    :no_last_jump => """
+      Impossible: no jump can end in the finish.
+      A jump leaves a peg in line with two empty holes, and the finish has no such peg.
+
+      """
+    :parity(weights) => """
+      Impossible, by a parity class. Count the pegs in the holes marked x:
+
+      {draw(board, hole => if weights[hole] == 1 { "x" } else { "." })}
+      Every jump touches two marked holes or none, so the count stays odd or stays even.
+      {checked}
+      The count is {weigh(weights, start)} at the start and {weigh(weights, finish)} at the finish.
+
+      """
+    :pagoda(weights) => """
+      Impossible, by a pagoda function. Add up these weights, for the holes that have pegs:
+
+      {draw(board, hole => "{weights[hole]}")}
+      No hole outweighs the two that a jump into it empties, so the total never rises.
+      {checked}
+      The total is {weigh(weights, start)} at the start and {weigh(weights, finish)} at the finish.
+
+      """
+  }
+}

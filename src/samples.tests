@@ -1,0 +1,106 @@
+// Boards and puzzles for the tests, and a plain model of the game.
+import ./board { Board, Grid, Holes, Place, Puzzle, has, only }
+import ./drawing
+
+// Takes the rows of each drawing with slashes between them.
+pub fn drawn(grid: Grid, start: Str, finish: Str) -> Puzzle {
+  file = "{grid}\nstart\n{start}\nfinish\n{finish}".replace("/", "\n")
+  drawing.parse(file) catch e { panic("{e.problem}") }
+}
+
+fn board_of(grid: Grid, rows: Str) -> Board { drawn(grid, rows, rows).board }
+
+pub fn english() -> Board {
+  arm = "    o o o/".repeat(2)
+  board_of(:square, arm + "o o o o o o o/".repeat(3) + arm)
+}
+
+pub fn french() -> Board {
+  board_of(:square, "    o o o/  o o o o o/{"o o o o o o o/".repeat(3)}  o o o o o/    o o o")
+}
+
+pub fn rectangle(rows: Int, columns: Int) -> Board {
+  board_of(:square, "{"o ".repeat(columns)}/".repeat(rows))
+}
+
+pub fn triangle(side: Int) -> Board {
+  rows = List.filled_by(side, row => " ".repeat(side - row) + "o ".repeat(row + 1))
+  board_of(:triangular, rows.join("/"))
+}
+
+pub fn all_holes(board: Board) -> Holes { ~u64(0) >> (64 - board.size()) }
+
+// Begins with one hole empty, and ends with one peg. The holes are numbered from 1, as printed.
+pub fn one_to_one(board: Board, vacancy: Int, survivor: Int) -> Puzzle {
+  Puzzle { board, start: all_holes(board) ^ only(vacancy - 1), finish: only(survivor - 1) }
+}
+
+// The makings of a puzzle of up to 16 holes, for tests to generate.
+pub data Seed { grid: Grid, width: Width, gaps: u16, start: u16, finish: u16, choices: List<u8> }
+
+pub type Width = Int where 2 <= it <= 8
+
+// The finish is where some play leads, with up to two pegs then moved. So most puzzles are solvable
+// or nearly so.
+pub fn Seed.puzzle(self) -> Puzzle {
+  var places = List<Place>()
+  for cell in 0..16 {
+    row = cell / @width
+    column = 2 * (cell % @width) + if @grid is :triangular { row } else { 0 }
+    is_gap = cell > 0 and has(@gaps & @gaps.rotate_left(5), cell)
+    if not is_gap { places.push(Place { row, column }) }
+  }
+
+  board = Board(@grid, places)
+  start = all_holes(board) & ~u64(@start & @start.rotate_left(3) | 1)
+  var finish = start
+  for choice in @choices {
+    next = plain_jumps(board, finish)
+    if not next.is_empty() { finish = next[Int(choice) % next.size] }
+  }
+
+  // Pegs that are three holes apart in a row are in the same parity class.
+  for nudge in [@finish & 31, (@finish >> 5) & 31] {
+    if nudge < 16 { finish ^= (u64(0b1001) << nudge) & all_holes(board) }
+  }
+
+  Puzzle { board, start, finish }
+}
+
+// Lists the positions that one jump leads to. It works from the holes' places alone.
+pub fn plain_jumps(board: Board, pegs: Holes) -> List<Holes> {
+  steps: List<(Int, Int)> = match board.grid {
+    :square => [(0, 2), (0, -2), (1, 0), (-1, 0)]
+    :triangular => [(0, 2), (0, -2), (1, 1), (1, -1), (-1, 1), (-1, -1)]
+  }
+
+  var positions = List<Holes>()
+  for from, place in board.places {
+    if (pegs >> from) % 2 == 0 { continue }
+    for (down, right) in steps {
+      over = hole_at(board, place.row + down, place.column + right) else continue
+      to = hole_at(board, place.row + 2 * down, place.column + 2 * right) else continue
+      if (pegs >> over) % 2 == 1 and (pegs >> to) % 2 == 0 {
+        positions.push(pegs + (u64(1) << to) - (u64(1) << from) - (u64(1) << over))
+      }
+    }
+  }
+
+  positions
+}
+
+fn hole_at(board: Board, row: Int, column: Int) -> Int? {
+  board.places.find_where(place => place.row == row and place.column == column)
+}
+
+// Every position that can be reached from the start, including itself.
+pub fn plain_reachable(board: Board, start: Holes) -> Set<Holes> {
+  var seen = Set.of([start]), waiting: List<Holes> = [start]
+  while waiting.pop() is some(pegs) {
+    for next in plain_jumps(board, pegs) {
+      if seen.add(next) { waiting.push(next) }
+    }
+  }
+
+  seen
+}

@@ -1,0 +1,27 @@
+// Decides a puzzle. Whatever finds a solution or a proof, it's checked here before it's given out.
+import ./board { Jump, Puzzle, leads }
+import ./obstacle { Obstacle, is_impossible }
+import ./parity
+
+pub type Verdict = solved(List<Jump>) | blocked(Obstacle) | undecided
+
+pub fn decide(puzzle: Puzzle) -> Verdict {
+  claim if result is :solved(jumps) { leads(puzzle.board, puzzle.start, jumps, puzzle.finish) }
+  claim if result is :blocked(_) { is_impossible(puzzle) }
+
+  if find_obstacle(puzzle) is some(found) {
+    if not found.blocks(puzzle) { panic("a proof of impossibility failed its check") }
+    return :blocked(found)
+  }
+
+  if puzzle.is_solved_by([]) { :solved([]) } else { :undecided }
+}
+
+// Tries the proofs that are easiest to check first.
+fn find_obstacle(puzzle: Puzzle) -> Obstacle? {
+  for simple in [Obstacle.too_few_pegs, :no_first_jump, :no_last_jump] {
+    if simple.blocks(puzzle) { return simple }
+  }
+
+  :parity(try parity.find(puzzle))
+}
