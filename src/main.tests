@@ -72,3 +72,17 @@ test "a parity class is drawn" with scenarios {
     ])
   })
 }
+
+test "a pagoda function is drawn" with scenarios {
+  with_tool(() => {
+    expect run_square("o o . . . .", ". . . . . o") == printed(1, [
+      "Impossible, by a pagoda function. Add up these weights, for the holes that have pegs:",
+      "",
+      "  -1   1   0   1   1   2",
+      "",
+      "The hole that a jump fills never outweighs the two that it empties, so the total can't rise.",
+      "This was checked for all 8 possible jumps.",
+      "The total is 0 at the start and 2 at the finish.",
+    ])
+  })
+}

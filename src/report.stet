@@ -53,7 +53,7 @@ fn impossibility(puzzle: Puzzle, found: Obstacle) -> Text {
       Impossible, by a pagoda function. Add up these weights, for the holes that have pegs:
 
       {draw(board, hole => "{weights[hole]}")}
-      No hole outweighs the two that a jump into it empties, so the total never rises.
+      The hole that a jump fills never outweighs the two that it empties, so the total can't rise.
       {checked}
       The total is {weigh(weights, start)} at the start and {weigh(weights, finish)} at the finish.
 

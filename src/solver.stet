@@ -1,6 +1,7 @@
 // Decides a puzzle. Whatever finds a solution or a proof, it's checked here before it's given out.
 import ./board { Jump, Puzzle, leads }
 import ./obstacle { Obstacle, is_impossible }
+import ./pagoda
 import ./parity
 
 pub type Verdict = solved(List<Jump>) | blocked(Obstacle) | undecided
@@ -23,5 +24,6 @@ fn find_obstacle(puzzle: Puzzle) -> Obstacle? {
     if simple.blocks(puzzle) { return simple }
   }
 
-  :parity(try parity.find(puzzle))
+  if parity.find(puzzle) is some(class) { return :parity(class) }
+  :pagoda(try pagoda.find(puzzle.board, puzzle.start, puzzle.finish))
 }

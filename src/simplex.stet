@@ -1,0 +1,109 @@
+// Solves small linear programs exactly, by the dual simplex method.
+//
+// Every entry of the tableau is a whole number over one common denominator, and each is a
+// determinant of part of the input (Edmonds's integer pivoting). So nothing is rounded, and
+// Hadamard's bound says how large the entries can get.
+
+// The coefficients times the variables have to add up to at least `least`.
+pub data Constraint { coefficients: List<Int>, least: Int }
+
+// Row i says that `denominator * basic[i] == row[0] + the sum of row[j + 1] * nonbasic[j]`. The
+// caller's variables are numbered first, and then each constraint's surplus.
+type Tableau {
+  rows: List<List<Int>>,
+  cost: List<Int>,
+  basic: List<Int>,
+  nonbasic: List<Int>,
+  denominator: Int = 1,
+}
+
+// Finds variables that aren't negative, meet the constraints and have the least sum. Returns their
+// numerators over some common denominator, or none if the constraints can't be met.
+pub fn minimize_sum(variable_count: Size, constraints: [Constraint]) -> List<Int>? {
+  var tableau = Tableau {
+    rows: constraints.map(constraint => with_constant(-constraint.least, constraint.coefficients)),
+    cost: with_constant(0, List.filled(variable_count, 1)),
+    basic: List.filled_by(constraints.size, row => variable_count + row),
+    nonbasic: List.filled_by(variable_count, column => column),
+  }
+
+  var is_stalled = false
+  while tableau.violated_row(is_stalled) is some(row) {
+    column = try tableau.cheapest_column(row)
+    is_stalled = tableau.cost[column] == 0
+    tableau.pivot(row, column)
+  }
+
+  var values = List.filled(variable_count, 0)
+  for row, variable in tableau.basic {
+    if variable < variable_count { values[variable] = tableau.rows[row][0] }
+  }
+
+  values
+}
+
+fn with_constant(constant: Int, coefficients: [Int]) -> List<Int> {
+  var row: List<Int> = [constant]
+  row.extend(coefficients)
+  row
+}
+
+// The worst violation usually leads to the answer soonest, but could cycle while the cost stands
+// still. The lowest-numbered variable can't (Bland's rule).
+fn Tableau.violated_row(self, is_stalled: Bool) -> Int? {
+  var best: Int? = none
+  for index, row in @rows {
+    if row[0] >= 0 { continue }
+    if best is some(other) {
+      is_better = if is_stalled { @basic[index] < @basic[other] } else { row[0] < @rows[other][0] }
+      if not is_better { continue }
+    }
+
+    best = index
+  }
+
+  best
+}
+
+// Finds the variable that mends the row at the least cost. Ties go to the lowest-numbered one.
+fn Tableau.cheapest_column(self, row: Int) -> Int? {
+  entries = @rows[row]
+  var best: Int? = none
+  for column in 1..entries.size {
+    if entries[column] <= 0 { continue }
+    if best is some(other) {
+      extra = i128(@cost[column]) * entries[other] - i128(@cost[other]) * entries[column]
+      if extra > 0 or (extra == 0 and @nonbasic[column - 1] > @nonbasic[other - 1]) { continue }
+    }
+
+    best = column
+  }
+
+  best
+}
+
+fn Tableau.pivot(edit self, row: Int, column: Int) {
+  var source = copy @rows[row]
+  for index, edit other in @rows {
+    if index != row { eliminate(edit other, source, column, @denominator) }
+  }
+
+  eliminate(edit @cost, source, column, @denominator)
+  pivot = source[column]
+  for edit entry in source { entry = -entry }
+  source[column] = @denominator
+  @rows[row] = source
+  @denominator = pivot
+  swap(edit @basic[row], edit @nonbasic[column - 1])
+}
+
+fn eliminate(edit row: [Int], source: [Int], column: Int, denominator: Int) {
+  factor = row[column]
+  pivot = source[column]
+  if factor == 0 and pivot == denominator { return }
+  for index, edit entry in row {
+    entry = Int((i128(entry) * pivot - i128(factor) * source[index]) / denominator)
+  }
+
+  row[column] = factor
+}

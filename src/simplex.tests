@@ -1,0 +1,16 @@
+fn at_least(least: Int, coefficients: [Int]) -> Constraint {
+  Constraint { coefficients: copy coefficients, least }
+}
+
+test "the best corner may be a fraction" {
+  // x = 2/5 and y = 1/5.
+  expect minimize_sum(2, [at_least(1, [2, 1]), at_least(1, [1, 3])]) == [2, 1]
+}
+
+test "constraints that contradict each other have no answer" {
+  expect minimize_sum(2, [at_least(1, [1, -1]), at_least(0, [-1, 1])]) is none
+}
+
+test "constraints that zero meets cost nothing" {
+  expect minimize_sum(2, [at_least(0, [1, -1])]) == [0, 0]
+}
