@@ -1,0 +1,32 @@
+import random
+import ./samples { Seed, all_holes, english, plain_jumps, rectangle, triangle }
+
+fn next_positions(mover: Mover, pegs: Holes, direction: Direction) -> List<Holes> {
+  var positions = List<Holes>()
+  mover.each_next(pegs, direction, next => positions.push(next))
+  positions.sorted()
+}
+
+// Taking a jump back is the same as making one with the pegs and the empty holes swapped.
+fn expect_plain_jumps(board: Board, mover: Mover, pegs: Holes) {
+  all = all_holes(board)
+  expect next_positions(mover, pegs, :forward) == plain_jumps(board, pegs).sorted()
+  expect next_positions(mover, pegs, :backward)
+    == plain_jumps(board, pegs ^ all).map(next => next ^ all).sorted()
+}
+
+test "it finds the plain model's jumps on small boards with gaps" (seed: Seed) {
+  puzzle = seed.puzzle()
+  expect_plain_jumps(puzzle.board, Mover(puzzle.board), puzzle.finish)
+}
+
+test "it finds the plain model's jumps on large boards" {
+  var rng = random.new(1)
+  for board in [english(), triangle(10), rectangle(8, 8), rectangle(1, 64), rectangle(64, 1)] {
+    mover = Mover(board)
+    for _ in 0..20 {
+      pegs = u64(rng.below(1 << 32)) << 32 | u64(rng.below(1 << 32))
+      expect_plain_jumps(board, mover, pegs & all_holes(board))
+    }
+  }
+}
