@@ -1,0 +1,47 @@
+import ./samples { Seed, english, one_to_one, plain_jumps }
+
+const plenty = 1 << 30
+
+fn Layer.positions(self) -> List<Holes> { @shards.flat_map(shard => copy shard).sorted() }
+
+test "each layer has the plain model's positions, once each" (seed: Seed) {
+  puzzle = seed.puzzle()
+  mover = Mover(puzzle.board)
+  var layer = Layer.of(puzzle.start), expected: List<Holes> = [puzzle.start]
+  while not expected.is_empty() {
+    layer = layer.next(mover, :forward, plenty)
+    expected = Set.of(expected.flat_map(pegs => plain_jumps(puzzle.board, pegs))).keys().sorted()
+    expect layer.positions() == expected
+  }
+}
+
+test "the English game has the published numbers of positions" {
+  puzzle = one_to_one(english(), 17, 17)
+  mover = Mover(puzzle.board)
+  var layer = Layer.of(puzzle.start)
+  for expected in [4, 12, 60, 296, 1338, 5648, 21_842] {
+    layer = layer.next(mover, :forward, plenty)
+    expect layer.size() == expected
+  }
+}
+
+test "a layer is whole or it fails, however little room or poor a guess it has" {
+  puzzle = one_to_one(english(), 17, 17)
+  mover = Mover(puzzle.board)
+  var layer = Layer.of(puzzle.start)
+  for _ in 0..5 { layer = layer.next(mover, :forward, plenty) }
+  whole = layer.next(mover, :forward, plenty)
+  expect Layer { ..layer, growth: 0.0 }.next(mover, :forward, plenty).positions()
+    == whole.positions()
+  for room in [0, 511, 512, whole.bytes()] {
+    expect layer.next(mover, :forward, room) fails OutOfMemory {}
+  }
+
+  expect layer.next(mover, :forward, 2 * whole.bytes()).positions() == whole.positions()
+}
+
+test "layers meet only at a position that both have" {
+  var layer = Layer.of(0)
+  expect layer.meet(Layer.of(0)) == 0
+  expect layer.meet(Layer.of(5)) is none
+}
