@@ -107,3 +107,16 @@ fn first_common(sorted: [Holes], others: [Holes]) -> Holes? {
 
   none
 }
+
+// Takes layers that were made one from another, and a position that the last of them leads to.
+// Returns that position, and then one from each layer, back to the first.
+pub fn retrace(layers: [Layer], mover: Mover, direction: Direction, last: Holes) -> List<Holes> {
+  var path: List<Holes> = [last]
+  for layer in reverse layers {
+    var nearby = List<Holes>()
+    mover.each_next(path[path.size - 1], direction.opposite(), pegs => nearby.push(pegs))
+    path.push(nearby.first_where(pegs => layer.has(pegs)) else panic("a position has no parent"))
+  }
+
+  path
+}

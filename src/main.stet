@@ -8,11 +8,12 @@ import ./report
 import ./solver { Verdict }
 
 const exit_trouble = 2
+const memory = 1 << 30
 
 table exit_code(verdict: Verdict) -> u8 {
-  :solved(_)  => 0
-  :blocked(_) => 1
-  :undecided  => 3
+  :solved(_)                   => 0
+  :blocked(_) or :exhausted(_) => 1
+  :undecided                   => 3
 }
 
 // Solves the peg-jumping puzzle that's drawn in FILE or on standard input, or shows that it's
@@ -32,7 +33,7 @@ fn main() -> u8 {
     return io.report(exit_trouble, "pegjump: line {e.line}: {e.problem.message}")
   }
 
-  verdict = solver.decide(puzzle)
+  verdict = solver.decide(puzzle, memory)
   io.write_stdout(report.text(puzzle, verdict)) catch e {
     return io.report(exit_trouble, "pegjump: the output is incomplete: {e}")
   }

@@ -86,3 +86,27 @@ test "a pagoda function is drawn" with scenarios {
     ])
   })
 }
+
+test "a solution is listed below a key to the holes" with scenarios {
+  with_tool(() => {
+    expect run_square("o o ./    o/    .", ". . ./    ./    o") == printed(0, [
+      "Solved in 2 jumps. The holes are numbered like this:",
+      "",
+      "  1 2 3",
+      "      4",
+      "      5",
+      "",
+      " 1. 1 over 2 to 3",
+      " 2. 3 over 4 to 5",
+    ])
+  })
+}
+
+test "an answer that rests on the search says so" with scenarios {
+  with_tool(() => {
+    start = "    o\n   o o\n  o . o\n o o o o\no o o o o"
+    finish = "    .\n   . .\n  . o .\n . . . .\n. . . . ."
+    ran = run_command("", input: "triangular\nstart\n{start}\nfinish\n{finish}\n")
+    expect ran.exit_code == 1 and ran.stdout.starts_with("Impossible, by a complete search")
+  })
+}

@@ -9,6 +9,11 @@ import ./shuffle { Shuffle }
 // Going backward takes jumps back.
 pub type Direction = forward | backward
 
+pub table Direction.opposite(self) -> Direction {
+  :forward  => :backward
+  :backward => :forward
+}
+
 // A line is three holes in a row. `line_starts` has the first bit of each, in this axis's order,
 // and `lines[bit]` has its holes, in the board's order.
 type Axis { order: Shuffle, line_starts: u64, lines: [Holes; 64] }

@@ -8,7 +8,16 @@ pub fn text(puzzle: Puzzle, verdict: Verdict) -> Text {
   match verdict {
     :solved(jumps) => solution(puzzle.board, jumps)
     :blocked(found) => impossibility(puzzle, found)
-    :undecided => "Undecided: no short proof was found.\n"
+    :exhausted(positions) => """
+      Impossible, by a complete search from both ends, through {positions.with_commas()} positions.
+      There's no short proof: no parity class or pagoda function tells the start from the finish.
+
+      """
+    :undecided => """
+      Undecided: the search ran out of memory. With more, it may find the answer.
+      No parity class or pagoda function rules the puzzle out.
+
+      """
   }
 }
 

@@ -3,19 +3,33 @@ import ./board { Jump, Puzzle, leads }
 import ./obstacle { Obstacle, is_impossible }
 import ./pagoda
 import ./parity
+import ./search
 
-pub type Verdict = solved(List<Jump>) | blocked(Obstacle) | undecided
+pub type Verdict =
+  | solved(List<Jump>)
+  | blocked(Obstacle)
+  | exhausted(positions: Int)  // impossible, but only a search shows it
+  | undecided                  // memory ran out
 
-pub fn decide(puzzle: Puzzle) -> Verdict {
+// The search keeps at most `memory` bytes of positions.
+pub fn decide(puzzle: Puzzle, memory: Size) -> Verdict {
   claim if result is :solved(jumps) { leads(puzzle.board, puzzle.start, jumps, puzzle.finish) }
   claim if result is :blocked(_) { is_impossible(puzzle) }
+  claim if result is :exhausted(_) { search.run returned :exhausted(_) }
 
   if find_obstacle(puzzle) is some(found) {
     if not found.blocks(puzzle) { panic("a proof of impossibility failed its check") }
     return :blocked(found)
   }
 
-  if puzzle.is_solved_by([]) { :solved([]) } else { :undecided }
+  match search.run(puzzle, memory) {
+    :solved(jumps) => {
+      if not puzzle.is_solved_by(jumps) { panic("a solution failed its replay") }
+      :solved(jumps)
+    }
+    :exhausted(positions) => :exhausted(positions)
+    :out_of_memory => :undecided
+  }
 }
 
 // Tries the proofs that are easiest to check first.
