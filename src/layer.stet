@@ -1,4 +1,5 @@
 // A layer is a set of positions that are all the same number of jumps from one end of a puzzle.
+// Of positions that are images of each other, it has just the canonical one.
 //
 // Its positions are split into shards by their hash. To find the next layer, workers make the jumps
 // of a batch of positions and sort the results by shard, and then each shard collects its own. So
@@ -83,7 +84,7 @@ simd fn post_jumps(
 ) {
   for edit results in outbox { results.clear() }
   for pegs in positions {
-    mover.each_next(pegs, direction, next => outbox[shard_of(next)].push(next))
+    mover.each_canonical_next(pegs, direction, next => outbox[shard_of(next)].push(next))
   }
 }
 
@@ -109,13 +110,17 @@ fn first_common(sorted: [Holes], others: [Holes]) -> Holes? {
 }
 
 // Takes layers that were made one from another, and a position that the last of them leads to.
-// Returns that position, and then one from each layer, back to the first.
+// Returns that position, and then one from each layer, back to the first. These needn't be
+// canonical, since each has to be one real jump from the last.
 pub fn retrace(layers: [Layer], mover: Mover, direction: Direction, last: Holes) -> List<Holes> {
   var path: List<Holes> = [last]
   for layer in reverse layers {
     var nearby = List<Holes>()
     mover.each_next(path[path.size - 1], direction.opposite(), pegs => nearby.push(pegs))
-    path.push(nearby.first_where(pegs => layer.has(pegs)) else panic("a position has no parent"))
+    path.push(
+      nearby.first_where(pegs => layer.has(mover.canonical(pegs)))
+        else panic("a position has no parent")
+    )
   }
 
   path

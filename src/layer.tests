@@ -1,4 +1,5 @@
-import ./samples { Seed, english, one_to_one, plain_jumps }
+import ./symmetry
+import ./samples { Seed, english, one_to_one, plain_jumps, plain_mover }
 
 const plenty = 1 << 30
 
@@ -6,7 +7,7 @@ fn Layer.positions(self) -> List<Holes> { @shards.flat_map(shard => copy shard).
 
 test "each layer has the plain model's positions, once each" (seed: Seed) {
   puzzle = seed.puzzle()
-  mover = Mover(puzzle.board)
+  mover = plain_mover(puzzle.board)
   var layer = Layer.of(puzzle.start), expected: List<Holes> = [puzzle.start]
   while not expected.is_empty() {
     layer = layer.next(mover, :forward, plenty)
@@ -17,7 +18,7 @@ test "each layer has the plain model's positions, once each" (seed: Seed) {
 
 test "the English game has the published numbers of positions" {
   puzzle = one_to_one(english(), 17, 17)
-  mover = Mover(puzzle.board)
+  mover = plain_mover(puzzle.board)
   var layer = Layer.of(puzzle.start)
   for expected in [4, 12, 60, 296, 1338, 5648, 21_842] {
     layer = layer.next(mover, :forward, plenty)
@@ -27,7 +28,7 @@ test "the English game has the published numbers of positions" {
 
 test "a layer is whole or it fails, however little room or poor a guess it has" {
   puzzle = one_to_one(english(), 17, 17)
-  mover = Mover(puzzle.board)
+  mover = plain_mover(puzzle.board)
   var layer = Layer.of(puzzle.start)
   for _ in 0..5 { layer = layer.next(mover, :forward, plenty) }
   whole = layer.next(mover, :forward, plenty)
@@ -44,4 +45,14 @@ test "layers meet only at a position that both have" {
   var layer = Layer.of(0)
   expect layer.meet(Layer.of(0)) == 0
   expect layer.meet(Layer.of(5)) is none
+}
+
+test "with its symmetries, the English game has the published numbers of positions" {
+  puzzle = one_to_one(english(), 17, 17)
+  mover = Mover(puzzle.board, symmetry.find(puzzle))
+  var layer = Layer.of(puzzle.start)
+  for expected in [1, 2, 8, 39, 171, 719, 2757, 9751] {
+    layer = layer.next(mover, :forward, plenty)
+    expect layer.size() == expected
+  }
 }

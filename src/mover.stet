@@ -5,6 +5,7 @@
 // holes that follow each other along that axis are adjacent.
 import ./board { Board, Grid, Hole, Holes, Jump, only }
 import ./shuffle { Shuffle }
+import ./symmetry { Symmetry, max_symmetries }
 
 // Going backward takes jumps back.
 pub type Direction = forward | backward
@@ -14,14 +15,21 @@ pub table Direction.opposite(self) -> Direction {
   :backward => :forward
 }
 
+// A set of holes, followed by its image under each of the puzzle's other symmetries.
+type Images = [Holes; max_symmetries]
+
 // A line is three holes in a row. `line_starts` has the first bit of each, in this axis's order,
 // and `lines[bit]` has its holes, in the board's order.
-type Axis { order: Shuffle, line_starts: u64, lines: [Holes; 64] }
+type Axis { order: Shuffle, line_starts: u64, lines: [Images; 64] }
 
-pub type Mover { axes: List<Axis> }
+// `mirrors` has the symmetries other than the identity.
+pub type Mover { axes: List<Axis>, mirrors: List<Shuffle> } where mirrors.size < max_symmetries
 
-pub fn Mover.new(board: Board) -> Mover {
-  Mover { axes: steps(board.grid).map(((down, right)) => Axis(board, down, right)) }
+// The identity has to be the first of the symmetries.
+pub fn Mover.new(board: Board, symmetries: [Symmetry]) -> Mover {
+  mirrors = symmetries[1..].map(symmetry => Shuffle(symmetry))
+  axes = steps(board.grid).map(((down, right)) => Axis(board, mirrors, down, right))
+  Mover { axes, mirrors }
 }
 
 fn steps(grid: Grid) -> List<(Int, Int)> {
@@ -31,28 +39,56 @@ fn steps(grid: Grid) -> List<(Int, Int)> {
   }
 }
 
-fn Axis.new(board: Board, down: Int, right: Int) -> Axis {
+fn Axis.new(board: Board, mirrors: [Shuffle], down: Int, right: Int) -> Axis {
   // This key is constant along the axis. The sort is stable, so it leaves those in reading order.
   track_of = board.places.map(place => place.row * right - place.column * down)
   order = List.filled_by(board.size(), hole => Hole(hole)).sorted_by(hole => track_of[hole])
-  var line_starts: u64 = 0, lines = [u64(0); 64]
+  var line_starts: u64 = 0, lines = [[u64(0); max_symmetries]; 64]
   for bit in 0..order.size - 2 {
     jump = Jump { from: order[bit], over: order[bit + 1], to: order[bit + 2] }
     if track_of[jump.from] == track_of[jump.to] and board.jumps.has(jump) {
       line_starts |= only(bit)
-      lines[bit] = jump.holes()
+      lines[bit] = images_of(mirrors, jump.holes())
     }
   }
 
   Axis { order: Shuffle(order), line_starts, lines }
 }
 
+inline fn images_of(mirrors: [Shuffle], pegs: Holes) -> Images {
+  var images = [pegs; max_symmetries]
+  for index, mirror in mirrors { images[index + 1] = mirror.apply(pegs) }
+  images
+}
+
+// Returns the least of a position's images, which stands for all of them.
+pub fn Mover.canonical(self, pegs: Holes) -> Holes {
+  var least = pegs
+  for mirror in @mirrors { least = min(least, mirror.apply(pegs)) }
+  least
+}
+
 // Calls `visit` with each position that's one jump away.
-pub inline fn Mover.each_next(self, pegs: Holes, direction: Direction, visit: fn(Holes)) {
+pub fn Mover.each_next(self, pegs: Holes, direction: Direction, visit: fn(Holes)) {
+  @each_line(pegs, direction, line => visit(pegs ^ line[0]))
+}
+
+// The same, but each is made canonical. The image of a jump's result is the position's image with
+// the line's image flipped, so the position is shuffled just once for all of its jumps.
+pub inline fn Mover.each_canonical_next(self, pegs: Holes, direction: Direction, visit: fn(Holes)) {
+  images = images_of(@mirrors, pegs)
+  @each_line(pegs, direction, line => {
+    var least = pegs ^ line[0]
+    for index in 1..@mirrors.size + 1 { least = min(least, images[index] ^ line[index]) }
+    visit(least)
+  })
+}
+
+inline fn Mover.each_line(self, pegs: Holes, direction: Direction, visit: fn(Images)) {
   for axis in @axes {
     var open = open_lines(axis.order.apply(pegs), direction) & axis.line_starts
     while open != 0 {
-      visit(pegs ^ axis.lines[open.trailing_zeros()])
+      visit(axis.lines[open.trailing_zeros()])
       open &= open - 1
     }
   }

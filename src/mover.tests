@@ -1,5 +1,6 @@
 import random
-import ./samples { Seed, all_holes, english, plain_jumps, rectangle, triangle }
+import ./board { Puzzle }
+import ./samples { Seed, all_holes, english, plain_jumps, plain_mover, rectangle, triangle }
 
 fn next_positions(mover: Mover, pegs: Holes, direction: Direction) -> List<Holes> {
   var positions = List<Holes>()
@@ -17,16 +18,27 @@ fn expect_plain_jumps(board: Board, mover: Mover, pegs: Holes) {
 
 test "it finds the plain model's jumps on small boards with gaps" (seed: Seed) {
   puzzle = seed.puzzle()
-  expect_plain_jumps(puzzle.board, Mover(puzzle.board), puzzle.finish)
+  expect_plain_jumps(puzzle.board, plain_mover(puzzle.board), puzzle.finish)
 }
 
 test "it finds the plain model's jumps on large boards" {
   var rng = random.new(1)
   for board in [english(), triangle(10), rectangle(8, 8), rectangle(1, 64), rectangle(64, 1)] {
-    mover = Mover(board)
+    mover = plain_mover(board)
     for _ in 0..20 {
       pegs = u64(rng.below(1 << 32)) << 32 | u64(rng.below(1 << 32))
       expect_plain_jumps(board, mover, pegs & all_holes(board))
     }
+  }
+}
+
+test "the quick canonical positions are the slow ones" (pegs: u64, direction: Direction) {
+  for board in [english(), triangle(10)] {
+    mover = Mover(board, symmetry.find(Puzzle { board, start: 0, finish: 0 }))
+    position = (pegs *% 0x9e37_79b9_7f4a_7c15) & all_holes(board)
+    var quick = List<Holes>()
+    mover.each_canonical_next(position, direction, next => quick.push(next))
+    slow = next_positions(mover, position, direction).map(next => mover.canonical(next))
+    expect quick.sorted() == slow.sorted()
   }
 }

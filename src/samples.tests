@@ -1,6 +1,7 @@
 // Boards and puzzles for the tests, and a plain model of the game.
-import ./board { Board, Grid, Holes, Place, Puzzle, has, only }
+import ./board { Board, Grid, Hole, Holes, Place, Puzzle, has, only }
 import ./drawing
+import ./mover { Mover }
 
 // Takes the rows of each drawing with slashes between them.
 pub fn drawn(grid: Grid, start: Str, finish: Str) -> Puzzle {
@@ -26,6 +27,11 @@ pub fn rectangle(rows: Int, columns: Int) -> Board {
 pub fn triangle(side: Int) -> Board {
   rows = List.filled_by(side, row => " ".repeat(side - row) + "o ".repeat(row + 1))
   board_of(:triangular, rows.join("/"))
+}
+
+// It knows no symmetry but the identity.
+pub fn plain_mover(board: Board) -> Mover {
+  Mover(board, [List.filled_by(board.size(), hole => Hole(hole))])
 }
 
 pub fn all_holes(board: Board) -> Holes { ~u64(0) >> (64 - board.size()) }

@@ -4,6 +4,7 @@ import ./board { Board, Holes, Jump, Puzzle }
 import ./front { Front }
 import ./layer { OutOfMemory }
 import ./mover { Mover }
+import ./symmetry
 
 pub type Outcome = solved(List<Jump>) | exhausted(positions: Int) | out_of_memory
 
@@ -15,7 +16,7 @@ pub fn run(puzzle: Puzzle, memory: Size) -> Outcome {
   claim if result is :exhausted(_) { Front.advance never failed }
 
   var search = Search {
-    mover: Mover(puzzle.board),
+    mover: Mover(puzzle.board, symmetry.find(puzzle)),
     jump_count: puzzle.start.count_ones() - puzzle.finish.count_ones(),
     memory,
     forward: Front(:forward, puzzle.start),

@@ -25,3 +25,17 @@ test "too little memory never makes a solvable puzzle impossible" {
   for memory in 0..60_000 by 2500 { expect run(puzzle, memory) is not :exhausted(_) }
   expect run(puzzle, 60_000) is :solved(_)
 }
+
+// Generated puzzles are seldom symmetric, and these often are.
+test "it agrees with the plain model on every one-peg ending of two small boards" {
+  board = each(triangle(5), samples.rectangle(4, 4))
+  vacancy = each(1, 2, 5)
+  reachable = plain_reachable(board, one_to_one(board, vacancy, 1).start)
+  for last in 1..=board.size() {
+    puzzle = one_to_one(board, vacancy, last)
+    match run(puzzle, plenty) {
+      :solved(jumps) => expect puzzle.is_solved_by(jumps)
+      other => expect other is :exhausted(_) and not reachable.has(puzzle.finish)
+    }
+  }
+}
