@@ -1,13 +1,21 @@
-// A front is every position that's within some number of jumps of one end of a puzzle.
-import ./board { Holes }
+// A front is every position that's within some number of jumps of one end of a puzzle, apart
+// from those that a pagoda function rules out.
+import ./board { Holes, Puzzle }
 import ./layer { Layer }
 import ./mover { Direction, Mover }
+import ./sieve { Sieve }
 
 // `inner` has the layers before `edge`, beginning with the puzzle's end.
-pub type Front { pub readonly direction: Direction, inner: List<Layer>, pub readonly edge: Layer }
+pub type Front {
+  pub readonly direction: Direction,
+  inner: List<Layer>,
+  pub readonly edge: Layer,
+  sieve: Sieve,
+}
 
-pub fn Front.new(direction: Direction, end: Holes) -> Front {
-  Front { direction, inner: [], edge: Layer.of(end) }
+pub fn Front.new(puzzle: Puzzle, direction: Direction) -> Front {
+  end = if direction is :forward { puzzle.start } else { puzzle.finish }
+  Front { direction, inner: [], edge: Layer.of(end), sieve: Sieve(puzzle, direction) }
 }
 
 pub fn Front.depth(self) -> Int { @inner.size }
@@ -18,7 +26,8 @@ pub fn Front.bytes(self) -> Int { @edge.bytes() + @inner.sum(layer => layer.byte
 
 // Goes one jump further, or fails with OutOfMemory and changes nothing.
 pub fn Front.advance(edit self, mover: Mover, room: Size) {
-  next = @edge.next(mover, @direction, room)
+  var next = @edge.next(mover, @direction, room)
+  @sieve.prune(edit next)
   @inner.push(replace(edit @edge, next))
 }
 

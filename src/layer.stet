@@ -33,6 +33,18 @@ pub fn Layer.bytes(self) -> Int { @size() * position_bytes }
 
 pub fn Layer.has(self, pegs: Holes) -> Bool { @shards[shard_of(pegs)].has(pegs) }
 
+// Returns up to `count` positions. They're in the order of their hashes, so they're a fair sample.
+pub fn Layer.sample(self, count: Size) -> List<Holes> {
+  var sample = List<Holes>()
+  for shard in @shards { sample.extend(shard.first_items(count / shard_count)) }
+  sample
+}
+
+// Runs on all cores. `thin` may remove and reorder a shard's positions, but mustn't add any.
+pub fn Layer.thin_shards(edit self, thin: pure fn(edit List<Holes>)) {
+  @shards.parallel_each((_, edit shard) => thin(edit shard))
+}
+
 // Returns every position that's one jump further on, or fails if they don't fit in `room` bytes.
 // It never returns just some of them.
 pub fn Layer.next(self, mover: Mover, direction: Direction, room: Size) -> Layer {

@@ -19,8 +19,8 @@ pub fn run(puzzle: Puzzle, memory: Size) -> Outcome {
     mover: Mover(puzzle.board, symmetry.find(puzzle)),
     jump_count: puzzle.start.count_ones() - puzzle.finish.count_ones(),
     memory,
-    forward: Front(:forward, puzzle.start),
-    backward: Front(:backward, puzzle.finish),
+    forward: Front(puzzle, :forward),
+    backward: Front(puzzle, :backward),
   }
 
   while search.gap() > 0 and not search.has_died_out() {
