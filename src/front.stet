@@ -10,11 +10,11 @@ pub type Front {
   pub readonly direction: Direction,
   inner: List<Layer>,
   pub readonly edge: Layer,
-  sieve: Sieve,
+  pub readonly sieve: Sieve,
 }
 
 pub fn Front.new(puzzle: Puzzle, direction: Direction) -> Front {
-  end = if direction is :forward { puzzle.start } else { puzzle.finish }
+  end = direction.opposite().goal(puzzle)
   Front { direction, inner: [], edge: Layer.of(end), sieve: Sieve(puzzle, direction) }
 }
 

@@ -12,7 +12,7 @@ import ./position_set { Full, PositionSet, shard_count, shard_of }
 
 const worker_count = 16
 const chunk_size = 4096
-const position_bytes = 8
+pub const position_bytes = 8
 
 // `growth` is how many positions this layer had, when it was made, for each in the one before.
 pub type Layer { shards: List<List<Holes>>, growth: F64 }
@@ -43,6 +43,30 @@ pub fn Layer.sample(self, count: Size) -> List<Holes> {
 // Runs on all cores. `thin` may remove and reorder a shard's positions, but mustn't add any.
 pub fn Layer.thin_shards(edit self, thin: pure fn(edit List<Holes>)) {
   @shards.parallel_each((_, edit shard) => thin(edit shard))
+}
+
+// Returns about `count` of the positions that cost least. Each shard is a fair sample, so each
+// chooses its own share.
+pub inline fn Layer.cheapest(self, count: Size, cost: pure fn(Holes) -> Int) -> Layer {
+  share = count / shard_count + 1
+  Layer { shards: parallel.map(@shards, shard => cheapest_of(shard, share, cost)), growth: @growth }
+}
+
+simd fn cheapest_of(positions: [Holes], count: Size, cost: fn(Holes) -> Int) -> List<Holes> {
+  var best = List<(Int, Holes)>(), limit = Int.max_value()
+  for pegs in positions {
+    price = cost(pegs)
+    if price >= limit { continue }
+    best.push((price, pegs))
+    if best.size == 2 * count {
+      best.sort_by_int(pair => pair.0)
+      limit = best[count].0
+      best.truncate(count)
+    }
+  }
+
+  best.sort_by_int(pair => pair.0)
+  best.first_items(count).map(pair => pair.1)
 }
 
 // Returns every position that's one jump further on, or fails if they don't fit in `room` bytes.

@@ -56,3 +56,8 @@ test "with its symmetries, the English game has the published numbers of positio
     expect layer.size() == expected
   }
 }
+
+test "the cheapest positions are chosen from each shard" {
+  layer = Layer { shards: List.filled(shard_count, [9, 4, 7, 1, 8, 6, 2, 5]), growth: 1.0 }
+  expect layer.cheapest(shard_count, pegs => Int(pegs)).shards.all(shard => shard == [1, 2])
+}

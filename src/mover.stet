@@ -3,7 +3,7 @@
 // A board of 64 holes needn't fit in an 8 by 8 grid, so a step in one direction isn't a fixed
 // shift. Each of the grid's two or three axes therefore has its own order of the bits, in which
 // holes that follow each other along that axis are adjacent.
-import ./board { Board, Grid, Hole, Holes, Jump, only }
+import ./board { Board, Grid, Hole, Holes, Jump, Puzzle, only }
 import ./shuffle { Shuffle }
 import ./symmetry { Symmetry, max_symmetries }
 
@@ -13,6 +13,10 @@ pub type Direction = forward | backward
 pub table Direction.opposite(self) -> Direction {
   :forward  => :backward
   :backward => :forward
+}
+
+pub fn Direction.goal(self, puzzle: Puzzle) -> Holes {
+  if self is :forward { puzzle.finish } else { puzzle.start }
 }
 
 // A set of holes, followed by its image under each of the puzzle's other symmetries.
@@ -92,6 +96,18 @@ inline fn Mover.each_line(self, pegs: Holes, direction: Direction, visit: fn(Ima
       open &= open - 1
     }
   }
+}
+
+// Counts the pairs of neighbors of which just one is in the set. It leaves out pairs that no jump
+// passes through.
+pub inline fn Mover.border_length(self, holes: Holes) -> Int {
+  var length = 0
+  for axis in @axes {
+    row = axis.order.apply(holes)
+    length += ((row ^ (row >> 1)) & (axis.line_starts | (axis.line_starts << 1))).count_ones()
+  }
+
+  length
 }
 
 // A jump flips a line that has a peg in the middle and at just one end. A line whose middle is

@@ -1,5 +1,4 @@
 import random
-import ./board { Puzzle }
 import ./samples { Seed, all_holes, english, plain_jumps, plain_mover, rectangle, triangle }
 
 fn next_positions(mover: Mover, pegs: Holes, direction: Direction) -> List<Holes> {

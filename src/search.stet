@@ -1,5 +1,9 @@
 // Searches from both ends of a puzzle. Each jump removes one peg, so the number of jumps is known,
 // and there's a solution exactly if the two fronts share a position when their depths add up to it.
+//
+// On the way, beams try to cross the gap between the fronts early. They can find a solution, but
+// only the fronts can show that there's none.
+import ./beam
 import ./board { Board, Holes, Jump, Puzzle }
 import ./front { Front }
 import ./layer { OutOfMemory }
@@ -8,7 +12,17 @@ import ./symmetry
 
 pub type Outcome = solved(List<Jump>) | exhausted(positions: Int) | out_of_memory
 
-type Search { mover: Mover, jump_count: Int, memory: Size, forward: Front, backward: Front }
+// Each beam is this many times as wide as the last.
+const widening = 4
+
+type Search {
+  puzzle: Puzzle,
+  mover: Mover,
+  memory: Size,
+  forward: Front,
+  backward: Front,
+  last_width: Size = 64,
+}
 
 // Keeps at most `memory` bytes of positions.
 pub fn run(puzzle: Puzzle, memory: Size) -> Outcome {
@@ -16,23 +30,31 @@ pub fn run(puzzle: Puzzle, memory: Size) -> Outcome {
   claim if result is :exhausted(_) { Front.advance never failed }
 
   var search = Search {
+    puzzle,
     mover: Mover(puzzle.board, symmetry.find(puzzle)),
-    jump_count: puzzle.start.count_ones() - puzzle.finish.count_ones(),
     memory,
     forward: Front(puzzle, :forward),
     backward: Front(puzzle, :backward),
   }
 
   while search.gap() > 0 and not search.has_died_out() {
-    search.advance() catch OutOfMemory(_) { return :out_of_memory }
+    if search.beam_width_due() is some(width) and search.try_beams(width) is some(jumps) {
+      return :solved(jumps)
+    }
+
+    search.advance() catch OutOfMemory(_) {
+      return :solved(search.try_beams(search.widest_beam()) else return :out_of_memory)
+    }
   }
 
   middle = search.forward.meet(search.backward) else return :exhausted(search.size())
-  :solved(jumps_along(puzzle.board, search.path_through(middle)))
+  :solved(search.solution_through([middle]))
 }
 
 // The number of jumps between the two edges.
-fn Search.gap(self) -> Int { @jump_count - @forward.depth() - @backward.depth() }
+fn Search.gap(self) -> Int {
+  @puzzle.start.count_ones() - @puzzle.finish.count_ones() - @forward.depth() - @backward.depth()
+}
 
 fn Search.has_died_out(self) -> Bool { @forward.edge.size() == 0 or @backward.edge.size() == 0 }
 
@@ -47,10 +69,32 @@ fn Search.advance(edit self) {
   front.advance(@mover, room)
 }
 
-fn Search.path_through(self, middle: Holes) -> List<Holes> {
-  var path = @forward.path_home(@mover, middle).reversed()
-  path.extend(@backward.path_home(@mover, middle)[1..])
-  path
+fn Search.widest_beam(self) -> Size { beam.widest(@gap(), @room()) }
+
+// Beams grow with the fronts, so that neither kind of work takes much longer than the other.
+fn Search.beam_width_due(self) -> Size? {
+  width = min(@size() / (4 * @gap()), @widest_beam())
+  if width >= widening * @last_width { width } else { none }
+}
+
+// Many puzzles are much easier from one end, and it's hard to tell which.
+fn Search.try_beams(edit self, width: Size) -> List<Jump>? {
+  if width <= @last_width { return none }
+  @last_width = width
+  plan = beam.Plan { gap: @gap(), width, room: @room() }
+  if beam.cross(@puzzle, @mover, @forward, @backward, plan) is some(bridge) {
+    return @solution_through(bridge.reversed())
+  }
+
+  @solution_through(try beam.cross(@puzzle, @mover, @backward, @forward, plan))
+}
+
+// The bridge is a path from the forward edge to the backward one.
+fn Search.solution_through(self, bridge: [Holes]) -> List<Jump> {
+  var path = @forward.path_home(@mover, bridge[0]).reversed()
+  path.extend(bridge[1..])
+  path.extend(@backward.path_home(@mover, bridge[bridge.size - 1])[1..])
+  jumps_along(@puzzle.board, path)
 }
 
 fn jumps_along(board: Board, path: [Holes]) -> List<Jump> {

@@ -39,3 +39,8 @@ test "it agrees with the plain model on every one-peg ending of two small boards
     }
   }
 }
+
+test "when the fronts run out of memory, a last beam may still find a solution" {
+  puzzle = one_to_one(samples.english(), 17, 17)
+  expect run(puzzle, 400_000) is :solved(jumps) and puzzle.is_solved_by(jumps)
+}

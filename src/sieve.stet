@@ -31,8 +31,7 @@ pub type Sieve {
 }
 
 pub fn Sieve.new(puzzle: Puzzle, direction: Direction) -> Sieve {
-  goal = if direction is :forward { puzzle.finish } else { puzzle.start }
-  Sieve { board: puzzle.board, direction, goal }
+  Sieve { board: puzzle.board, direction, goal: direction.goal(puzzle) }
 }
 
 // Removes positions that some pagoda function shows to be dead ends.
