@@ -11,7 +11,7 @@ import ./mover { Direction, Mover }
 import ./position_set { Full, PositionSet, shard_count, shard_of }
 
 const worker_count = 16
-const chunk_size = 4096
+const chunk_size = 1024
 pub const position_bytes = 8
 
 // `growth` is how many positions this layer had, when it was made, for each in the one before.

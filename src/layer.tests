@@ -16,11 +16,12 @@ test "each layer has the plain model's positions, once each" (seed: Seed) {
   }
 }
 
+// The last step starts from shards of more than one chunk.
 test "the English game has the published numbers of positions" {
   puzzle = one_to_one(english(), 17, 17)
   mover = plain_mover(puzzle.board)
   var layer = Layer.of(puzzle.start)
-  for expected in [4, 12, 60, 296, 1338, 5648, 21_842] {
+  for expected in [4, 12, 60, 296, 1338, 5648, 21_842, 77_559, 249_690] {
     layer = layer.next(mover, :forward, plenty)
     expect layer.size() == expected
   }

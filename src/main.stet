@@ -1,14 +1,14 @@
-// pegjump [FILE]
+// pegjump [--memory MB] [FILE]
 //
 // Reads a peg-jumping puzzle, and prints its solution or the reason that it has none.
 import cli
 import io
 import ./drawing
+import ./memory { Megabytes }
 import ./report
 import ./solver { Verdict }
 
 const exit_trouble = 2
-const memory = 1 << 30
 
 table exit_code(verdict: Verdict) -> u8 {
   :solved(_)                   => 0
@@ -19,9 +19,12 @@ table exit_code(verdict: Verdict) -> u8 {
 // Solves the peg-jumping puzzle that's drawn in FILE or on standard input, or shows that it's
 // impossible. Exits with 0 if it's solved, 1 if it's impossible, 2 for bad input and 3 if it's
 // undecided.
-data Options { file: cli.FileOrDash? }
+data Options {
+  file: cli.FileOrDash?,
+  memory: Megabytes = 1024,  // how many megabytes of positions the search may keep
+}
 
-Options is cli.Cli { file as "FILE" }
+Options is cli.Cli { file as "FILE", memory as "-m --memory MB" }
 
 fn main() -> u8 {
   options = cli.read<Options>("pegjump") catch e { return cli.report(e) }
@@ -33,8 +36,12 @@ fn main() -> u8 {
     return io.report(exit_trouble, "pegjump: line {e.line}: {e.problem.message}")
   }
 
-  verdict = solver.decide(puzzle, memory)
-  io.write_stdout(report.text(puzzle, verdict)) catch e {
+  allowed = memory.allowance(options.memory)
+  verdict = solver.decide(puzzle, allowed << 20)
+  io.write_stdout(report.text(puzzle, verdict, report.Memory {
+    requested: options.memory,
+    allowed,
+  })) catch e {
     return io.report(exit_trouble, "pegjump: the output is incomplete: {e}")
   }
 

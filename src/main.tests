@@ -110,3 +110,15 @@ test "an answer that rests on the search says so" with scenarios {
     expect ran.exit_code == 1 and ran.stdout.starts_with("Impossible, by a complete search")
   })
 }
+
+test "running out of memory is undecided, and exits with 3" with scenarios {
+  with_tool(() => {
+    solvable = "square\nstart\no o .\nfinish\n. . o\n"
+    expect run_command("--memory 1", input: solvable).exit_code == 0
+    expect run_command("--memory 0", input: solvable) == printed(3, [
+      "Undecided: the search ran out of memory, at 0 MB. Try a larger --memory.",
+      "No parity class or pagoda function rules the puzzle out.",
+    ])
+    expect run_command("--memory -1", input: solvable).exit_code == 2
+  })
+}

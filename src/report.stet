@@ -4,7 +4,10 @@ import ./drawing { draw }
 import ./obstacle { Obstacle, weigh }
 import ./solver { Verdict }
 
-pub fn text(puzzle: Puzzle, verdict: Verdict) -> Text {
+// In megabytes.
+pub data Memory { requested: Int, allowed: Int }
+
+pub fn text(puzzle: Puzzle, verdict: Verdict, memory: Memory) -> Text {
   match verdict {
     :solved(jumps) => solution(puzzle.board, jumps)
     :blocked(found) => impossibility(puzzle, found)
@@ -14,10 +17,18 @@ pub fn text(puzzle: Puzzle, verdict: Verdict) -> Text {
 
       """
     :undecided => """
-      Undecided: the search ran out of memory. With more, it may find the answer.
+      Undecided: the search ran out of memory, at {memory.allowed} MB. {advice(memory)}
       No parity class or pagoda function rules the puzzle out.
 
       """
+  }
+}
+
+fn advice(memory: Memory) -> Str {
+  if memory.allowed < memory.requested {
+    "That's all that this machine can spare."
+  } else {
+    "Try a larger --memory."
   }
 }
 

@@ -27,3 +27,35 @@ expect_text err 'no such file or folder'
 
 expect_exit 0 "$PROGRAM" --help
 expect_text out usage
+
+# A process with little memory still gives an answer. This puzzle needs over a gigabyte.
+cat > diamond.txt <<'END'
+square
+
+start
+        o
+      o o o
+    o o o o o
+  o o o o o o .
+o o o o o o o o o
+  o o o o o o o
+    o o o o o
+      o o o
+        o
+
+finish
+        .
+      . . .
+    . . . . .
+  . . . . . . .
+. . . . . . . . .
+  . . . . . . .
+    . . . . .
+      . . .
+        o
+END
+for limit in 16M 64M; do
+  expect_exit 3 env STET_MEMORY=$limit "$PROGRAM" diamond.txt
+  expect_text out "Undecided: the search ran out of memory"
+  expect_text out "all that this machine can spare"
+done
