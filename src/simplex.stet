@@ -84,11 +84,12 @@ fn Tableau.cheapest_column(self, row: Int) -> Int? {
 
 fn Tableau.pivot(edit self, row: Int, column: Int) {
   var source = copy @rows[row]
+  divisor = Divisor(@denominator)
   for index, edit other in @rows {
-    if index != row { eliminate(edit other, source, column, @denominator) }
+    if index != row { eliminate(edit other, source, column, divisor) }
   }
 
-  eliminate(edit @cost, source, column, @denominator)
+  eliminate(edit @cost, source, column, divisor)
   pivot = source[column]
   for edit entry in source { entry = -entry }
   source[column] = @denominator
@@ -97,13 +98,40 @@ fn Tableau.pivot(edit self, row: Int, column: Int) {
   swap(edit @basic[row], edit @nonbasic[column - 1])
 }
 
-fn eliminate(edit row: [Int], source: [Int], column: Int, denominator: Int) {
+fn eliminate(edit row: [Int], source: [Int], column: Int, divisor: Divisor) {
+  require source.size == row.size
+
   factor = row[column]
   pivot = source[column]
-  if factor == 0 and pivot == denominator { return }
+  if factor == 0 and pivot == divisor.value { return }
   for index, edit entry in row {
-    entry = Int((i128(entry) * pivot - i128(factor) * source[index]) / denominator)
+    entry = divisor.divide(i128(entry) * pivot - i128(factor) * source[index])
   }
 
   row[column] = factor
+}
+
+// `value` is an odd number times 2^`twos`, and that odd number times `inverse` is 1 modulo 2^64.
+type Divisor { value: Int, twos: Shift, inverse: u64 }
+
+type Shift = Int where 0 <= it < 64
+
+fn Divisor.new(value: Int) -> Divisor {
+  require value > 0
+
+  twos = value.trailing_zeros()
+  odd = u64(value >> twos)
+
+  // An odd number is its own inverse modulo 8, and each of Newton's steps doubles the correct bits.
+  var inverse = odd
+  for _ in 0..5 { inverse = inverse *% (2 -% odd *% inverse) }
+  Divisor { value, twos, inverse }
+}
+
+// Divides by multiplying, which is faster. That only works if nothing is left over and the
+// quotient fits in an Int, so the answer is multiplied back to make sure.
+inline fn Divisor.divide(self, multiple: i128) -> Int {
+  quotient = Int.wrap(u64.wrap(multiple >> @twos) *% @inverse)
+  if i128(quotient) * @value != multiple { panic("a tableau's entry isn't a whole Int") }
+  quotient
 }

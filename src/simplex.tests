@@ -14,3 +14,9 @@ test "constraints that contradict each other have no answer" {
 test "constraints that zero meets cost nothing" {
   expect minimize_sum(2, [at_least(0, [1, -1])]) == [0, 0]
 }
+
+test "a multiple is divided exactly" (quotient: Int, value: Int) {
+  if value > 0 {
+    expect Divisor(value).divide(i128(quotient) * value) == quotient
+  }
+}
