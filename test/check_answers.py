@@ -1,0 +1,115 @@
+#!/usr/bin/env python3
+"""Runs $PROGRAM on boards of up to 64 holes, and checks what it prints as a reader would.
+
+This shares no code with the program. An optional argument says how many puzzles to try per board.
+"""
+import collections
+import os
+import random
+import re
+import subprocess
+import sys
+
+STEPS = {
+    "square": [(0, 2), (0, -2), (1, 0), (-1, 0)],
+    "triangular": [(0, 2), (0, -2), (1, 1), (1, -1), (-1, 1), (-1, -1)],
+}
+
+
+def square(rows, columns, has_hole=lambda row, column: True):
+    return "square", [(r, 2 * c) for r in range(rows) for c in range(columns) if has_hole(r, c)]
+
+
+BOARDS = [
+    square(8, 8),
+    square(1, 64),
+    square(32, 2),
+    square(9, 9, lambda r, c: 3 <= r <= 5 or 3 <= c <= 5),
+    square(11, 11, lambda r, c: abs(r - 5) + abs(c - 5) <= 5),
+    ("triangular", [(r, 9 - r + 2 * i) for r in range(10) for i in range(r + 1)]),
+    ("triangular", [(r, r + 2 * i) for r in range(8) for i in range(8)]),
+]
+
+
+def all_jumps(grid, places):
+    index = {place: hole for hole, place in enumerate(places)}
+    lines = [
+        tuple(index.get((r + n * down, c + n * right)) for n in range(3))
+        for r, c in places
+        for down, right in STEPS[grid]
+    ]
+    return [line for line in lines if None not in line]
+
+
+def draw(places, pegs):
+    rows = [""] * (places[-1][0] + 1)
+    for hole, (r, c) in enumerate(places):
+        rows[r] = rows[r].ljust(c) + ("o" if hole in pegs else ".")
+    return "\n".join(rows)
+
+
+def play_at_random(rng, jumps, pegs, pegs_left):
+    while len(pegs) > pegs_left:
+        legal = [(a, b, c) for a, b, c in jumps if a in pegs and b in pegs and c not in pegs]
+        if not legal:
+            break
+        pegs = pegs ^ set(rng.choice(legal))
+    return pegs
+
+
+def check(grid, places, start, finish):
+    """Returns the kind of answer that the program gave."""
+    puzzle = f"{grid}\nstart\n{draw(places, start)}\nfinish\n{draw(places, finish)}\n"
+    command = [os.environ["PROGRAM"], "--memory", "16"]
+    ran = subprocess.run(command, input=puzzle, capture_output=True, text=True)
+    context = puzzle + ran.stdout + ran.stderr
+    jumps = all_jumps(grid, places)
+    kind = re.match(r"Solved|Undecided|Impossible(, by a \w+)?|", ran.stdout)[0]
+    assert ran.returncode == {"Solved": 0, "Undecided": 3}.get(kind, 1) and kind, context
+
+    if kind == "Solved":
+        pegs = start
+        for numbers in re.findall(r"(\d+) over (\d+) to (\d+)", ran.stdout):
+            a, b, c = (int(number) - 1 for number in numbers)
+            assert (a, b, c) in jumps and a in pegs and b in pegs and c not in pegs, context
+            pegs = pegs - {a, b} | {c}
+        assert pegs == finish, context
+    elif kind.endswith(("parity", "pagoda")):
+        labels = ran.stdout.split("\n\n")[1].split()
+        weights = [int({"x": 1, ".": 0}.get(label, label)) for label in labels]
+        before, after = (sum(weights[hole] for hole in pegs) for pegs in (start, finish))
+        assert len(weights) == len(places), context
+        assert f"all {len(jumps)} possible jumps" in ran.stdout, context
+        assert f"is {before} at the start and {after} at the finish" in ran.stdout, context
+        if kind.endswith("parity"):
+            assert all(sum(weights[hole] for hole in jump) in (0, 2) for jump in jumps), context
+            assert (before - after) % 2 == 1, context
+        else:
+            assert all(weights[c] <= weights[a] + weights[b] for a, b, c in jumps), context
+            assert before < after, context
+    return kind
+
+
+def main():
+    rng = random.Random(1)
+    kinds = collections.Counter()
+    for grid, places in BOARDS * int(sys.argv[1] if len(sys.argv) > 1 else 3):
+        jumps = all_jumps(grid, places)
+        holes = range(len(places))
+        start = set(holes) - set(rng.sample(holes, rng.randint(1, 9)))
+        reached = play_at_random(rng, jumps, start, rng.randint(1, 30))
+        assert check(grid, places, start, reached) == "Solved", draw(places, reached)
+
+        # Flipping a line of three keeps the parity classes, so these need a weighting or a search.
+        for flips in (1, 20):
+            finish = reached
+            for jump in rng.sample(jumps, flips):
+                finish = finish ^ set(jump)
+            kinds[check(grid, places, start, finish)] += 1
+        kinds[check(grid, places, start, reached ^ {rng.choice(holes)})] += 1
+
+    print(dict(kinds))
+    assert kinds["Impossible, by a parity"] > 0 and kinds["Impossible, by a pagoda"] > 0
+
+
+main()
