@@ -117,7 +117,7 @@ pub spec fn never_gains(board: Board, weights: [Int]) -> Bool {
   }
 }
 
-spec fn keeps_parity(board: Board, weights: [Int]) -> Bool {
+pub spec fn keeps_parity(board: Board, weights: [Int]) -> Bool {
   every jump: Jump {
     if is_straight(board.grid, board.places, jump) {
       (weights[jump.to] - weights[jump.from] - weights[jump.over]) % 2 == 0

@@ -1,6 +1,6 @@
 // Decides a puzzle. Whatever finds a solution or a proof, it's checked here before it's given out.
-import ./board { Jump, Puzzle, leads }
-import ./obstacle { Obstacle, is_impossible }
+import ./board { Jump, Puzzle, leads, total }
+import ./obstacle { Obstacle, is_impossible, keeps_parity, never_gains }
 import ./pagoda
 import ./parity
 import ./search
@@ -15,6 +15,16 @@ pub type Verdict =
 pub fn decide(puzzle: Puzzle, memory: Size) -> Verdict {
   claim if result is :solved(jumps) { leads(puzzle.board, puzzle.start, jumps, puzzle.finish) }
   claim if result is :blocked(_) { is_impossible(puzzle) }
+  claim if result is :blocked(:pagoda(weights)) {
+    never_gains(puzzle.board, weights)
+      and total(weights, puzzle.start) < total(weights, puzzle.finish)
+  }
+
+  claim if result is :blocked(:parity(weights)) {
+    keeps_parity(puzzle.board, weights)
+      and (total(weights, puzzle.start) - total(weights, puzzle.finish)) % 2 != 0
+  }
+
   claim if result is :exhausted(_) { search.run returned :exhausted(_) }
 
   if find_obstacle(puzzle) is some(found) {
