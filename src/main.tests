@@ -108,6 +108,7 @@ test "an answer that rests on the search says so" with scenarios {
     finish = "    .\n   . .\n  . o .\n . . . .\n. . . . ."
     ran = run_command("", input: "triangular\nstart\n{start}\nfinish\n{finish}\n")
     expect ran.exit_code == 1 and ran.stdout.starts_with("Impossible, by a complete search")
+    expect ran.stdout.contains("No short proof was found")
   })
 }
 

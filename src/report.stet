@@ -13,7 +13,7 @@ pub fn text(puzzle: Puzzle, verdict: Verdict, memory: Memory) -> Text {
     :blocked(found) => impossibility(puzzle, found)
     :exhausted(positions) => """
       Impossible, by a complete search from both ends, through {positions.with_commas()} positions.
-      There's no short proof: no parity class or pagoda function tells the start from the finish.
+      No short proof was found: no parity class or pagoda function rules the puzzle out.
 
       """
     :undecided => """
