@@ -16,3 +16,14 @@
    board, and so does a parity class.
 4. Running out of memory is reported as undecided, and never as impossible.
 5. The board that's solved is the one that I drew. A drawing that's unclear is refused.
+
+## Other rules
+- A puzzle whose start is its finish is solved in 0 jumps.
+- If several short proofs apply, the first of these is printed: counting pegs, no first jump, no
+  last jump, a parity class, a pagoda function.
+- A blank line inside a drawing is a row with no holes, so no peg crosses it. A line that only has a
+  comment isn't a row. A tab in a drawing is refused.
+- The start and the finish may be indented differently, but have to have the same holes.
+- `--memory` is lowered to three fifths of what the machine or its limits leave, after 32 MB for the
+  program itself. An undecided answer says if that happened.
+- With the same memory, a puzzle gets the same answer on any number of cores.
