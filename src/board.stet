@@ -33,10 +33,6 @@ pub fn Board.new(grid: Grid, take places: List<Place>) -> Board {
 
   var jumps = List<Jump>()
   for from in 0..places.size {
-    invariant every jump: Jump {
-      jumps.has(jump) == (jump.from < from and is_straight(grid, places, jump))
-    }
-
     for over in 0..places.size {
       invariant every jump: Jump {
         jumps.has(jump)
@@ -167,7 +163,6 @@ pub proof fn total_after_jump(board: Board, weights: [Int], pegs: Holes, jump: J
   if weights.size > 0 {
     last = weights.size - 1
     total_after_jump(board, weights[..last], pegs, jump)
-    if last < max_holes { jump_changes_three_holes(pegs, jump, last) }
   }
 }
 

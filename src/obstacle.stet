@@ -1,8 +1,7 @@
 // Short proofs that a puzzle is impossible. Other modules propose them, and this one decides
 // whether they hold.
 import ./board {
-  Board, Holes, Jump, Puzzle, has, is_straight, jump_changes_three_holes, leads, max_holes, total,
-  total_after_jump,
+  Board, Holes, Jump, Puzzle, has, is_straight, leads, max_holes, total, total_after_jump,
 }
 
 // A number for each hole.
@@ -22,8 +21,6 @@ pub fn weigh(weights: [Int], pegs: Holes) -> Int {
 
   var sum = 0
   for hole, weight in weights {
-    invariant sum == total(weights[..hole], pegs)
-
     if has(pegs, hole) { sum += weight }
   }
 
@@ -149,9 +146,6 @@ proof fn last_jump_shows(board: Board, pegs: Holes, jumps: [Jump], finish: Holes
   }
 
   if jumps.size > 0 {
-    jump_changes_three_holes(pegs, jumps[0], jumps[0].from)
-    jump_changes_three_holes(pegs, jumps[0], jumps[0].over)
-    jump_changes_three_holes(pegs, jumps[0], jumps[0].to)
     last_jump_shows(board, jumps[0].play(pegs), jumps[1..], finish)
   }
 }
