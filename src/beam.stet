@@ -1,9 +1,10 @@
 // Tries to cross the gap between two fronts by following only the most promising positions. That
 // solves boards that are far too large to search in full. When it fails, that shows nothing.
-import ./board { Board, Holes, Puzzle, has }
+import ./board { Holes, Puzzle, has }
 import ./front { Front }
 import ./layer { Layer, OutOfMemory }
 import ./mover { Direction, Mover }
+import ./terrain { Terrain }
 
 // These were chosen by trial, on 14 boards of 28 to 64 holes.
 const cost_per_difference = 5
@@ -22,7 +23,7 @@ fn Guide.new(puzzle: Puzzle, direction: Direction) -> Guide {
 
   // Going forward, pegs have to gather on the finish's. Going backward, empty holes have to gather
   // on the start's.
-  distances = distances_from(puzzle.board, if direction is :forward { goal } else { ~goal })
+  distances = Terrain(puzzle.board).distances_from(if direction is :forward { goal } else { ~goal })
   var cost_by_byte = [[u32(0); 256]; 8]
   for hole, distance in distances {
     for value in 0..256 {
@@ -33,20 +34,6 @@ fn Guide.new(puzzle: Puzzle, direction: Direction) -> Guide {
   }
 
   Guide { goal, cost_by_byte }
-}
-
-// Counts the steps from each hole to the nearest target. One that's cut off gets the board's size.
-fn distances_from(board: Board, targets: Holes) -> List<Int> {
-  var distances =
-    List.filled_by(board.size(), hole => if has(targets, hole) { 0 } else { board.size() })
-  for _ in 0..board.size() {
-    for jump in board.jumps {
-      distances[jump.over] = min(distances[jump.over], distances[jump.from] + 1)
-      distances[jump.to] = min(distances[jump.to], distances[jump.over] + 1)
-    }
-  }
-
-  distances
 }
 
 inline fn Guide.cost(self, mover: Mover, pegs: Holes) -> Int {

@@ -3,7 +3,7 @@
 // A board of 64 holes needn't fit in an 8 by 8 grid, so a step in one direction isn't a fixed
 // shift. Each of the grid's two or three axes therefore has its own order of the bits, in which
 // holes that follow each other along that axis are adjacent.
-import ./board { Board, Grid, Hole, Holes, Jump, Puzzle, only }
+import ./board { Board, Grid, Hole, Holes, Jump, Place, Puzzle, only }
 import ./shuffle { Shuffle }
 import ./symmetry { Symmetry, max_symmetries }
 
@@ -36,17 +36,27 @@ pub fn Mover.new(board: Board, symmetries: [Symmetry]) -> Mover {
   Mover { axes, mirrors }
 }
 
-fn steps(grid: Grid) -> List<(Int, Int)> {
+// Lists how many rows down and columns right a step along each axis goes.
+pub fn steps(grid: Grid) -> List<(Int, Int)> {
   match grid {
     :square => [(0, 2), (1, 0)]
     :triangular => [(0, 2), (1, 1), (1, -1)]
   }
 }
 
+// This number is constant along the axis.
+fn track(place: Place, down: Int, right: Int) -> Int { place.row * right - place.column * down }
+
+// The sort is stable, so it leaves each track's holes in reading order.
+pub fn axis_order(board: Board, down: Int, right: Int) -> List<Hole> {
+  List
+    .filled_by(board.size(), hole => Hole(hole))
+    .sorted_by(hole => track(board.places[hole], down, right))
+}
+
 fn Axis.new(board: Board, mirrors: [Shuffle], down: Int, right: Int) -> Axis {
-  // This key is constant along the axis. The sort is stable, so it leaves those in reading order.
-  track_of = board.places.map(place => place.row * right - place.column * down)
-  order = List.filled_by(board.size(), hole => Hole(hole)).sorted_by(hole => track_of[hole])
+  track_of = board.places.map(place => track(place, down, right))
+  order = axis_order(board, down, right)
   var line_starts: u64 = 0, lines = [[u64(0); max_symmetries]; 64]
   for bit in 0..order.size - 2 {
     jump = Jump { from: order[bit], over: order[bit + 1], to: order[bit + 2] }

@@ -4,6 +4,7 @@ import ./obstacle { Obstacle, is_impossible, keeps_parity, never_gains }
 import ./pagoda
 import ./parity
 import ./search
+import ./shortcut
 
 pub type Verdict =
   | solved(List<Jump>)
@@ -13,41 +14,53 @@ pub type Verdict =
 
 // The search keeps at most `memory` bytes of positions.
 pub fn decide(puzzle: Puzzle, memory: Size) -> Verdict {
-  claim if result is :solved(jumps) { leads(puzzle.board, puzzle.start, jumps, puzzle.finish) }
-  claim if result is :blocked(_) { is_impossible(puzzle) }
-  claim if result is :blocked(:pagoda(weights)) {
+  tested claim if result is :solved(jumps) {
+    leads(puzzle.board, puzzle.start, jumps, puzzle.finish)
+  }
+
+  tested claim if result is :blocked(_) { is_impossible(puzzle) }
+  tested claim if result is :blocked(:pagoda(weights)) {
     never_gains(puzzle.board, weights)
       and total(weights, puzzle.start) < total(weights, puzzle.finish)
   }
 
-  claim if result is :blocked(:parity(weights)) {
+  tested claim if result is :blocked(:parity(weights)) {
     keeps_parity(puzzle.board, weights)
       and (total(weights, puzzle.start) - total(weights, puzzle.finish)) % 2 != 0
   }
 
-  claim if result is :exhausted(_) { search.run returned :exhausted(_) }
+  tested claim if result is :exhausted(_) { search.run returned :exhausted(_) }
 
-  if find_obstacle(puzzle) is some(found) {
-    if not found.blocks(puzzle) { panic("a proof of impossibility failed its check") }
-    return :blocked(found)
+  if find_simple_obstacle(puzzle) is some(found) { return blocked(puzzle, found) }
+
+  // A puzzle that's been solved has no pagoda function against it, and those are slow to look for.
+  if shortcut.run(puzzle, memory) is some(jumps) { return solved(puzzle, jumps) }
+  if pagoda.find(puzzle.board, puzzle.start, puzzle.finish) is some(weights) {
+    return blocked(puzzle, :pagoda(weights))
   }
 
   match search.run(puzzle, memory) {
-    :solved(jumps) => {
-      if not puzzle.is_solved_by(jumps) { panic("a solution failed its replay") }
-      :solved(jumps)
-    }
+    :solved(jumps) => solved(puzzle, jumps)
     :exhausted(positions) => :exhausted(positions)
     :out_of_memory => :undecided
   }
 }
 
+inline fn solved(puzzle: Puzzle, take jumps: List<Jump>) -> Verdict {
+  if not puzzle.is_solved_by(jumps) { panic("a solution failed its replay") }
+  :solved(jumps)
+}
+
+inline fn blocked(puzzle: Puzzle, take found: Obstacle) -> Verdict {
+  if not found.blocks(puzzle) { panic("a proof of impossibility failed its check") }
+  :blocked(found)
+}
+
 // Tries the proofs that are easiest to check first.
-fn find_obstacle(puzzle: Puzzle) -> Obstacle? {
+fn find_simple_obstacle(puzzle: Puzzle) -> Obstacle? {
   for simple in [Obstacle.too_few_pegs, :no_first_jump, :no_last_jump] {
     if simple.blocks(puzzle) { return simple }
   }
 
-  if parity.find(puzzle) is some(class) { return :parity(class) }
-  :pagoda(try pagoda.find(puzzle.board, puzzle.start, puzzle.finish))
+  :parity(try parity.find(puzzle))
 }
