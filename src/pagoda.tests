@@ -30,3 +30,8 @@ test "if small weights would do, some weights are found" (start: u8, finish: u8)
     expect not Obstacle.pagoda(weights).blocks(puzzle)
   }
 }
+
+test "looking for fractions first doesn't change what's found" (seed: Seed) {
+  Puzzle { board, start, finish } = seed.puzzle()
+  expect find(board, start, finish) == find_exactly(board, start, finish)
+}
