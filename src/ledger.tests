@@ -1,26 +1,12 @@
 import ./board { Puzzle }
-import ./samples { Seed, rectangle }
-
-// The counts of the jumps in some game, and where it ends.
-fn play(board: Board, start: Holes, choices: [u8]) -> (List<Int>, Holes) {
-  var counts = List.filled(board.jumps.size, 0), pegs = start
-  for choice in choices {
-    open = board.jumps.filter(jump => jump.is_open(pegs))
-    if open.is_empty() { break }
-    jump = open[Int(choice) % open.size]
-    counts[board.jumps.find(jump) else panic("a jump isn't the board's")] += 1
-    pegs = jump.play(pegs)
-  }
-
-  (counts, pegs)
-}
+import ./samples { Seed, play_counted, rectangle }
 
 test "a game that was played meets its ledger, and no weights refute that" (
   seed: Seed,
   weights: [i8; 16],
 ) {
   Puzzle { board, start, .. } = seed.puzzle()
-  (counts, finish) = play(board, start, seed.choices)
+  (counts, finish) = play_counted(board, start, seed.choices)
   ledger = Ledger.between(board, start, finish)
   expect ledger.is_met_by(counts, 1) and ledger.is_met_by(counts.map(count => 3 * count), 3)
   expect not ledger.is_refuted_by(weights[..board.size()].map(weight => Int(weight)))

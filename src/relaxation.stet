@@ -14,6 +14,9 @@ const cost_floor = 0.01
 // Rounding can make the method cycle, so it stops after this many pivots for each row.
 const pivots_per_row = 20
 
+// Besides its pivots, a solution takes about as long as updating this many rows.
+const work_per_solve = 64
+
 const weight_scale = 1 << 30
 const max_denominator = 1 << 36
 
@@ -33,7 +36,7 @@ pub type Relaxation {
   freedoms: List<Block>,
   costs: List<Block>,
   determinant: F64 = 1.0,
-  pub readonly work: Int = 0,  // how many blocks it has updated
+  pub readonly work: Int = 0,  // in blocks that it has updated
 }
 
 // `refuted` has a weight for each of the ledger's sums.
@@ -68,6 +71,7 @@ inline fn read_cell(blocks: [Block], column: Size) -> F64 { blocks[column / lane
 pub fn Relaxation.solve(edit self, ledger: Ledger) -> Proposal {
   while @rows.size < ledger.sums.size { @add_row(ledger) }
   @move_into_ranges(ledger)
+  @work += work_per_solve * @costs.size
   for _ in 0..pivots_per_row * @rows.size {
     (row, target) = @worst_row(ledger) else return :met
     column = @best_column(row, target) else return :refuted(@weights_from(row))

@@ -20,6 +20,15 @@ pub fn french() -> Board {
   board_of(:square, "    o o o/  o o o o o/{"o o o o o o o/".repeat(3)}  o o o o o/    o o o")
 }
 
+fn centered(widths: [Int]) -> Board {
+  board_of(:square, widths.map(width => " ".repeat(9 - width) + "o ".repeat(width)).join("/"))
+}
+
+pub fn diamond() -> Board { centered([1, 3, 5, 7, 9, 7, 5, 3, 1]) }
+
+// Wiegleb's board.
+pub fn long_cross() -> Board { centered([3, 3, 3, 9, 9, 9, 3, 3, 3]) }
+
 pub fn rectangle(rows: Int, columns: Int) -> Board {
   board_of(:square, "{"o ".repeat(columns)}/".repeat(rows))
 }
@@ -109,4 +118,18 @@ pub fn plain_reachable(board: Board, start: Holes) -> Set<Holes> {
   }
 
   seen
+}
+
+// Plays some game, and returns how often each jump was made and where it ended.
+pub fn play_counted(board: Board, start: Holes, choices: [u8]) -> (List<Int>, Holes) {
+  var counts = List.filled(board.jumps.size, 0), pegs = start
+  for choice in choices {
+    open = board.jumps.filter(jump => jump.is_open(pegs))
+    if open.is_empty() { break }
+    jump = open[Int(choice) % open.size]
+    counts[board.jumps.find(jump) else panic("a jump isn't the board's")] += 1
+    pegs = jump.play(pegs)
+  }
+
+  (counts, pegs)
 }
