@@ -1,6 +1,11 @@
 import ./board { Puzzle }
 import ./samples { Seed, all_holes, english, play_counted, rectangle, triangle }
 
+fn broken_by(board: Board, start: Holes, finish: Holes, counts: [Int]) -> List<Rule> {
+  fractions = counts.map(count => F64(count))
+  rules(board, start, finish).filter(rule => rule.breach(fractions) > 0.0)
+}
+
 test "a game that was played breaks no rule" (seed: Seed) {
   Puzzle { board, start, .. } = seed.puzzle()
   (counts, finish) = play_counted(board, start, seed.choices)

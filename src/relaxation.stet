@@ -2,16 +2,14 @@
 // floating point, so its answers are only proposals for the ledger to check. It keeps its tableau,
 // so after a small change to the ledger it needs just a few pivots.
 import random
-import ./ledger { Ledger }
+import ./ledger { Ledger, Range }
 
 // Anything smaller than `noise` is taken for a rounded 0. `tolerance` is for making decisions.
 const noise = 1e-11
-pub const tolerance = 1e-6
+const tolerance = 1e-6
 
-// Of two columns that cost about the same, this favors the one with the larger entry.
-const cost_floor = 0.01
-
-// Rounding can make the method cycle, so it stops after this many pivots for each row.
+// There's nothing to minimize, which is quickest, but the method can then cycle. So it stops after
+// this many pivots for each row.
 const pivots_per_row = 20
 
 // Besides its pivots, a solution takes about as long as updating this many rows.
@@ -28,13 +26,13 @@ type Block = [F64; lanes]
 type Row { variable: Size, value: F64, entries: List<Block>, length_squared: F64 }
 
 // A column's variable is at one end of its range. Its freedom is 1 if it can rise, -1 if it can
-// fall, and otherwise 0. The costs are arbitrary, and just give the method a direction.
+// fall, and otherwise 0. Its bias is a random number near 1, which settles close choices.
 pub type Relaxation {
   rows: List<Row> = [],
   variables: List<Size>,
   values: List<F64>,
   freedoms: List<Block>,
-  costs: List<Block>,
+  biases: List<Block>,
   determinant: F64 = 1.0,
   pub readonly work: Int = 0,  // in blocks that it has updated
 }
@@ -48,17 +46,17 @@ pub fn Relaxation.new(jump_count: Size) -> Relaxation {
     variables: List.filled_by(jump_count, jump => Size(jump)),
     values: List.filled(jump_count, 0.0),
     freedoms: zeros,
-    costs: zeros,
+    biases: zeros,
   }
 
-  relaxation.draw_costs(0)
+  relaxation.draw_biases(0)
   relaxation
 }
 
-// Other costs lead to other counts.
-pub fn Relaxation.draw_costs(edit self, seed: Int) {
+// Other biases lead to other counts.
+pub fn Relaxation.draw_biases(edit self, seed: Int) {
   var rng = random.new(seed)
-  for column in 0..@variables.size { cell(edit @costs, column) = 1.0 + rng.float() }
+  for column in 0..@variables.size { cell(edit @biases, column) = 1.0 + rng.float() / 2.0 }
 }
 
 inline fn cell(edit blocks: [Block], column: Size) -> edit F64 {
@@ -71,13 +69,12 @@ inline fn read_cell(blocks: [Block], column: Size) -> F64 { blocks[column / lane
 pub fn Relaxation.solve(edit self, ledger: Ledger) -> Proposal {
   while @rows.size < ledger.sums.size { @add_row(ledger) }
   @move_into_ranges(ledger)
-  @work += work_per_solve * @costs.size
+  @work += work_per_solve * @biases.size
   for _ in 0..pivots_per_row * @rows.size {
     (row, target) = @worst_row(ledger) else return :met
     column = @best_column(row, target) else return :refuted(@weights_from(row))
     @pivot(row, column, target)
-    range = ledger.ranges[@variables[column]]
-    cell(edit @freedoms, column) = F64(Int(target < F64(range.high)) - Int(target > F64(range.low)))
+    cell(edit @freedoms, column) = freedom(target, ledger.ranges[@variables[column]])
   }
 
   :stuck
@@ -85,7 +82,7 @@ pub fn Relaxation.solve(edit self, ledger: Ledger) -> Proposal {
 
 // Writes the ledger's next sum in terms of the columns' variables.
 simd fn Relaxation.add_row(edit self, ledger: Ledger) {
-  var entries = List.filled(@costs.size, [0.0; lanes]), value = 0.0
+  var entries = List.filled(@biases.size, [0.0; lanes]), value = 0.0
   for term in ledger.sums[@rows.size] {
     factor = F64(term.factor)
     if @column_of(term.jump) is some(column) {
@@ -98,7 +95,7 @@ simd fn Relaxation.add_row(edit self, ledger: Ledger) {
     }
   }
 
-  length_squared = add_multiple(edit entries, @costs, 0.0)
+  length_squared = add_multiple(edit entries, @biases, 0.0)
   @rows.push(Row { variable: ledger.jump_count + @rows.size, value, entries, length_squared })
 }
 
@@ -120,32 +117,28 @@ inline fn add_multiple(edit entries: [Block], source: [Block], factor: F64) -> F
     block = sums
   }
 
-  1.0
-    + ((squares[0] + squares[4]) + (squares[2] + squares[6]))
-    + ((squares[1] + squares[5]) + (squares[3] + squares[7]))
+  1.0 + total(squares)
 }
 
-// Favors the low end, even if the column's cost has to change to allow it. That keeps most counts
-// at 0, and made the hardest searches four times as short.
+inline fn total(block: Block) -> F64 {
+  var halves = [0.0; 4]
+  for lane in 0..4 { halves[lane] = block[lane] + block[lane + 4] }
+  (halves[0] + halves[2]) + (halves[1] + halves[3])
+}
+
 fn Relaxation.move_into_ranges(edit self, ledger: Ledger) {
   for column, variable in @variables {
     range = ledger.ranges[variable]
-    edit cost = cell(edit @costs, column)
-    is_high = @values[column] == F64(range.high) and cost < 0.0
-    if not is_high { cost = cost.abs() }
-    cell(edit @freedoms, column) = if range.low == range.high {
-      0.0
-    } else if is_high {
-      -1.0
-    } else {
-      1.0
-    }
-
-    change = F64(if is_high { range.high } else { range.low }) - @values[column]
+    value = F64(if @values[column] == F64(range.high) { range.high } else { range.low })
+    cell(edit @freedoms, column) = freedom(value, range)
+    change = value - replace(edit @values[column], value)
     if change == 0.0 { continue }
-    @values[column] += change
     for edit row in @rows { row.value += change * read_cell(row.entries, column) }
   }
+}
+
+inline fn freedom(value: F64, range: Range) -> F64 {
+  F64(Int(value < F64(range.high)) - Int(value > F64(range.low)))
 }
 
 // Finds the row that's furthest out of its range for its length, and the nearer end of that range.
@@ -163,17 +156,16 @@ fn Relaxation.worst_row(self, ledger: Ledger) -> (Int, F64)? {
   worst
 }
 
-// Finds the column that moves the row toward the target the most for its cost.
+// Finds the column that moves the row toward the target the most.
 simd fn Relaxation.best_column(self, row: Int, target: F64) -> Int? {
   sign = (target - @rows[row].value).sign()
   var scores = [0.0; lanes], places = [0.0; lanes]
   for index, entries in @rows[row].entries {
     freedoms = @freedoms[index]
-    costs = @costs[index]
+    biases = @biases[index]
     place = F64(index)
     for lane in 0..lanes {
-      pull = sign * entries[lane] * freedoms[lane]
-      score = (if pull > tolerance { pull } else { 0.0 }) / (costs[lane].abs() + cost_floor)
+      score = sign * entries[lane] * freedoms[lane] * biases[lane]
       places[lane] = if score > scores[lane] { place } else { places[lane] }
       scores[lane] = if score > scores[lane] { score } else { scores[lane] }
     }
@@ -184,7 +176,7 @@ simd fn Relaxation.best_column(self, row: Int, target: F64) -> Int? {
     if scores[lane] > scores[best] { best = lane }
   }
 
-  if scores[best] > 0.0 { lanes * (try places[best].to_int()) + best } else { none }
+  if scores[best] > tolerance { lanes * (try places[best].to_int()) + best } else { none }
 }
 
 // Moves the row's variable to the target, and swaps it with the column's.
@@ -208,8 +200,6 @@ simd fn Relaxation.pivot(edit self, row: Int, column: Size, target: F64) {
     @work += source.size
   }
 
-  cost = replace(edit cell(edit @costs, column), 0.0)
-  _ = add_multiple(edit @costs, source, cost)
   @determinant *= pivot.abs()
   edit pivot_row = @rows[row]
   pivot_row.entries = source
@@ -245,6 +235,31 @@ pub fn Relaxation.counts(self) -> List<F64> {
   }
 
   counts
+}
+
+// Of the jumps whose counts aren't whole, finds the one that's hardest to round either way. Both of
+// its cases are then likely to be refuted soon.
+pub simd fn Relaxation.hardest_fraction(self) -> Size? {
+  var hardest: Size? = none, best_score = 0.0
+  for row in @rows {
+    part = row.value - row.value.floor()
+    distances = part * (1.0 - part)
+    if row.variable >= @variables.size or distances < 10.0 * tolerance { continue }
+    var ups = [tolerance; lanes], downs = [tolerance; lanes]
+    for index, entries in row.entries {
+      freedoms = @freedoms[index]
+      for lane in 0..lanes {
+        pull = entries[lane] * freedoms[lane]
+        ups[lane] += if pull > 0.0 { pull * pull } else { 0.0 }
+        downs[lane] += if pull < 0.0 { pull * pull } else { 0.0 }
+      }
+    }
+
+    score = distances * distances / (total(ups) * total(downs))
+    if hardest is none or score > best_score { (hardest, best_score) = (row.variable, score) }
+  }
+
+  hardest
 }
 
 // If this is true, there are fractions that meet the ledger exactly. Rounding may hide them.

@@ -14,9 +14,6 @@ import ./terrain { Terrain, each_bit }
 const cost_per_border = 6
 const cost_per_imbalance = 2
 
-// Early mistakes are seldom fatal, so a beam starts at this power of its width, and grows.
-const starting_power = 0.375
-
 const max_axes = 3
 pub const max_width = 1 << 20
 
@@ -163,14 +160,14 @@ inline fn Step.change_in_cost(self, pegs: Holes) -> Int {
   Int(@cost) - 2 * cost_per_border * border - 2 * cost_per_imbalance * (pegs & @family).count_ones()
 }
 
-// Follows at most `width` jumps out of each layer.
-pub fn Scout.run(self, width: Size) -> Report {
-  require 0 < width <= max_width
+// Follows at most `width` jumps out of each layer, and at first only `first_width`.
+pub fn Scout.run(self, first_width: Size, width: Size) -> Report {
+  require 0 < first_width <= width <= max_width
 
   var entries: List<Entry> = [Entry { views: @start, cost: 0 }], next = List<Entry>()
   var candidates = Candidates {}, trail = List<Origin>(), layer_starts = List<Int>()
   var recent = List.filled(2 * width, u64(0))
-  var size: Size = 1, is_whole = true, room = F64(width).pow(starting_power)
+  var size: Size = 1, is_whole = true, room = F64(first_width)
   growth = (F64(width) / room).pow(1.0 / F64(max(@gap - 2, 1)))
   for _ in 0..@gap {
     most = room.to_int_clamped(1, width)

@@ -9,7 +9,7 @@ fn scout_for(puzzle: Puzzle, direction: Direction) -> Scout {
 test "with room for everything, it solves just what the plain model does" (seed: Seed) {
   puzzle = seed.puzzle()
   is_solvable = plain_reachable(puzzle.board, puzzle.start).has(puzzle.finish)
-  match scout_for(puzzle, each(Direction.all)).run(1 << 14) {
+  match scout_for(puzzle, each(Direction.all)).run(1 << 14, 1 << 14) {
     :found(jumps) => expect is_solvable and puzzle.is_solved_by(jumps)
     :cornered => expect not is_solvable
     :missed => panic("a small puzzle filled the widest beam")
@@ -22,20 +22,20 @@ test "a narrow one solves large boards from either end" {
     one_to_one(triangle(10), 2, 3),
     one_to_one(rectangle(8, 8), 3, 11),
   )
-  expect scout_for(puzzle, each(Direction.all)).run(512) is :found(jumps)
+  expect scout_for(puzzle, each(Direction.all)).run(16, 2048) is :found(jumps)
     and puzzle.is_solved_by(jumps)
 }
 
 test "one that dropped positions doesn't say that it was cornered" {
-  expect scout_for(one_to_one(triangle(5), 5, 5), :forward).run(4) is :missed
+  expect scout_for(one_to_one(triangle(5), 5, 5), :forward).run(4, 4) is :missed
 }
 
 test "it only makes the jumps that it was given" {
   puzzle = Puzzle { board: rectangle(1, 3), start: 0b011, finish: 0b100 }
   (rightward, leftward) = (puzzle.board.jumps[..1], puzzle.board.jumps[1..])
   direction = each(Direction.all)
-  expect Scout(puzzle, Terrain(puzzle.board), rightward, direction).run(8) is :found(_)
-  expect Scout(puzzle, Terrain(puzzle.board), leftward, direction).run(8) is :cornered
+  expect Scout(puzzle, Terrain(puzzle.board), rightward, direction).run(8, 8) is :found(_)
+  expect Scout(puzzle, Terrain(puzzle.board), leftward, direction).run(8, 8) is :cornered
 }
 
 fn plain_cost(board: Board, goal: Holes, pegs: Holes) -> Int {

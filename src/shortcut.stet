@@ -1,26 +1,97 @@
-// Tries to decide a puzzle in a few milliseconds, before the full search begins.
+// Tries to decide a puzzle in a few milliseconds, before the full search begins. Scouts look for a
+// solution, and once the first few have failed, they take turns with a census of tallies.
 import ./board { Jump, Puzzle }
 import ./mover { Direction }
 import ./scout { Scout }
+import ./tally { Census }
 import ./terrain { Terrain }
 
-const first_width = 24
-const last_width = 8192
+pub type Outcome = solved(List<Jump>) | exhausted(positions: Int)
 
-// A scout takes less memory than this for each unit of its width.
+const first_width = 24
+const last_width = 1 << 15
+
+// Early mistakes are seldom fatal, so a scout starts at this power of its width, and grows.
+const starting_power = 0.375
+
+// For each unit of a scout's width and each jump, the census may do this much work. That takes
+// about half as long.
+const credit_per_step = 2
+
+// Its first tableau takes about this much for each hole and each jump.
+const setup_per_entry = 3
+
+// A tally leaves few choices, so a narrow scout usually finds an order for it if there is one.
+const first_ordering_width = 256
+
+// All that's kept here takes less memory than this for each unit of a scout's width.
 const bytes_per_width = 4096
 
-// Sends ever wider scouts, from each end in turn. Keeps at most `memory` bytes of positions.
-pub fn run(puzzle: Puzzle, memory: Size) -> List<Jump>? {
-  terrain = Terrain(puzzle.board)
+// `credit` is how much work the census is owed.
+type Shortcut {
+  puzzle: read Puzzle,
+  terrain: Terrain,
+  widest: Size,
+  census: Census? = none,
+  credit: Int = 0,
+  ordering_width: Size = first_ordering_width,
+}
+
+// Keeps at most `memory` bytes of positions. Returns none if the puzzle needs the full search.
+pub fn run(puzzle: Puzzle, memory: Size) -> Outcome? {
+  // On a small board, the full search is quicker than a wide scout.
+  widest = min(min(last_width, 2 << (puzzle.board.size() / 3)), memory / bytes_per_width)
+  var shortcut = Shortcut { puzzle, terrain: Terrain(puzzle.board), widest }
   var width = first_width, direction = Direction.forward
-  while width <= min(last_width, memory / bytes_per_width) {
-    match Scout(puzzle, terrain, puzzle.board.jumps, direction).run(width) {
-      :found(jumps) => return jumps
+  while width <= widest {
+    narrowest = F64(width).pow(starting_power).round().to_int_clamped(1, width)
+    match Scout(puzzle, shortcut.terrain, puzzle.board.jumps, direction).run(narrowest, width) {
+      :found(jumps) => return :solved(jumps)
       :cornered => break
-      :missed => (width, direction) = (width * 3 / 2, direction.opposite())
+      :missed => shortcut.credit += shortcut.price(width)
+    }
+
+    if shortcut.spend_credit() is some(outcome) { return outcome }
+    (width, direction) = (wider(width), direction.opposite())
+  }
+
+  none
+}
+
+fn wider(width: Size) -> Size { width * 3 / 2 }
+
+fn Shortcut.price(self, width: Size) -> Int {
+  credit_per_step * width * (@puzzle.start.count_ones() - @puzzle.finish.count_ones())
+}
+
+fn Shortcut.spend_credit(edit self) -> Outcome? {
+  board = @puzzle.board
+  if @census is none and @credit >= setup_per_entry * board.size() * board.jumps.size {
+    @census = Census(@puzzle)
+  }
+
+  loop {
+    edit census = @census else return none
+    match census.advance(board, edit @credit) {
+      :nothing_yet => return none
+      :no_tally => return :exhausted(census.positions)
+      :promising(jumps) => if @put_in_order(jumps) is some(solution) { return :solved(solution) }
+    }
+  }
+}
+
+// Looks for a solution that only uses these jumps. Each time that fails, the next try is wider.
+fn Shortcut.put_in_order(edit self, jumps: [Jump]) -> List<Jump>? {
+  width = min(@ordering_width, @widest)
+  for direction in Direction.all {
+    @credit -= @price(width)
+    match Scout(@puzzle, @terrain, jumps, direction).run(width, width) {
+      :found(solution) => return solution
+      :cornered => return none
+      :missed => {}
     }
   }
 
+  @ordering_width = wider(width)
   none
 }

@@ -29,16 +29,20 @@ pub fn decide(puzzle: Puzzle, memory: Size) -> Verdict {
       and (total(weights, puzzle.start) - total(weights, puzzle.finish)) % 2 != 0
   }
 
-  tested claim if result is :exhausted(_) { search.run returned :exhausted(_) }
+  tested claim if result is :exhausted(_) {
+    shortcut.run returned some(:exhausted(_)) or search.run returned :exhausted(_)
+  }
 
   if find_simple_obstacle(puzzle) is some(found) { return blocked(puzzle, found) }
 
   // A puzzle that's been solved has no pagoda function against it, and those are slow to look for.
-  if shortcut.run(puzzle, memory) is some(jumps) { return solved(puzzle, jumps) }
+  early = shortcut.run(puzzle, memory)
+  if early is some(:solved(jumps)) { return solved(puzzle, jumps) }
   if pagoda.find(puzzle.board, puzzle.start, puzzle.finish) is some(weights) {
     return blocked(puzzle, :pagoda(weights))
   }
 
+  if early is some(:exhausted(positions)) { return :exhausted(positions) }
   match search.run(puzzle, memory) {
     :solved(jumps) => solved(puzzle, jumps)
     :exhausted(positions) => :exhausted(positions)

@@ -5,13 +5,14 @@
 // It's a branch and bound. Where the relaxation makes a jump two and a half times, one case has at
 // least three and the other at most two. A case is only dropped once its ledger has been refuted.
 import ./board { Board, Jump, Puzzle, max_holes }
-import ./exits
+import ./exits { Rule }
 import ./ledger { Ledger, Range }
 import ./opening { Middle }
-import ./relaxation { Relaxation, tolerance }
+import ./relaxation { Relaxation }
 
 // More would make the tableau larger, for little gain.
 const rules_at_once = 4
+const least_breach = 0.005
 
 // `base` has no exit rules, which only hold for one middle. Each middle starts from a copy of it.
 pub type Census {
@@ -27,8 +28,15 @@ pub type Finding =
   | promising(List<Jump>)  // the jumps of a tally, which may or may not have a playable order
   | nothing_yet
 
-// The search of one middle. The ledger has the current case.
-type Inquiry { middle: Middle, ledger: Ledger, relaxation: Relaxation, splits: List<Split> = [] }
+// The search of one middle. The ledger has the current case, and `rules` has those that haven't
+// been added to it yet.
+type Inquiry {
+  middle: Middle,
+  rules: List<Rule>,
+  ledger: Ledger,
+  relaxation: Relaxation,
+  splits: List<Split> = [],
+}
 
 // A jump's range before it was split, and the part that's still to be tried.
 type Split { jump: Size, whole: Range, untried: Range? }
@@ -55,7 +63,7 @@ pub fn Census.advance(edit self, board: Board, edit credit: Int) -> Finding {
       :going_on => @inquiry = inquiry
       :refuted => {}
 
-      // A middle that wasn't refuted gets another turn later, with other costs.
+      // A middle that wasn't refuted gets another turn later, with other biases.
       :stuck => @waiting.push_back(inquiry.middle)
       :found(jumps) => {
         @waiting.push_back(inquiry.middle)
@@ -70,13 +78,14 @@ pub fn Census.advance(edit self, board: Board, edit credit: Int) -> Finding {
 // Returns none if a pagoda function refutes the middle as it stands.
 fn Census.begin(edit self, board: Board, take middle: Middle, edit credit: Int) -> Inquiry? {
   ledger = Ledger.between(board, middle.start, middle.finish)
-  @base.draw_costs(@attempts)
+  @base.draw_biases(@attempts)
   @attempts += 1
   before = @base.work
   proposal = @base.solve(ledger)
   credit -= @base.work - before
   if proposal is :refuted(weights) and ledger.is_refuted_by(weights) { return none }
-  Inquiry { middle, ledger, relaxation: @base }
+  rules = exits.rules(board, middle.start, middle.finish)
+  Inquiry { middle, rules, ledger, relaxation: @base }
 }
 
 fn Inquiry.step(edit self, board: Board) -> Progress {
@@ -99,31 +108,31 @@ fn Inquiry.next_case(edit self) -> Progress {
   :refuted
 }
 
-// Rules out the relaxation's counts, by a split or by exit rules, unless they're a tally.
+// Rules out the relaxation's counts, by exit rules or by a split, unless they're a tally.
 fn Inquiry.narrow(edit self, board: Board) -> Progress {
   counts = @relaxation.counts()
-  if counts.find_max_by(count => fraction(count)) is some(jump)
-      and fraction(counts[jump]) > 10.0 * tolerance {
-    return @split(jump, counts[jump])
-  }
-
-  tally = counts.map(count => count.round().to_int_clamped(0, max_holes))
-  broken = exits.broken_by(board, @middle.start, @middle.finish, tally)
-  for rule in broken.first_items(rules_at_once) {
-    @ledger.add_sum(rule.terms, Range { low: rule.least, high: max_holes })
-  }
-
-  if not broken.is_empty() { return :going_on }
+  if @add_broken_rules(counts) { return :going_on }
+  if @relaxation.hardest_fraction() is some(jump) { return @split(jump, counts[jump]) }
   var jumps = copy @middle.outer_jumps
   for index, jump in board.jumps {
-    if tally[index] > 0 { jumps.push(jump) }
+    if counts[index] > 0.5 { jumps.push(jump) }
   }
 
   :found(jumps)
 }
 
-// The distance to the nearest whole number.
-inline fn fraction(count: F64) -> F64 { (count - count.round_half_even()).abs() }
+// Returns whether there were any. A rule holds in every case, so it's never taken out again.
+fn Inquiry.add_broken_rules(edit self, counts: [F64]) -> Bool {
+  var breaches = @rules.map(rule => rule.breach(counts))
+  for added in 0..rules_at_once {
+    worst = breaches.find_max_by(breach => breach) else return added > 0
+    if breaches.swap_remove(worst) < least_breach { return added > 0 }
+    Rule { terms, least } = @rules.swap_remove(worst)
+    @ledger.add_sum(terms, Range { low: least, high: max_holes })
+  }
+
+  true
+}
 
 // The two parts cover the jump's range, wherever the count is.
 fn Inquiry.split(edit self, jump: Size, count: F64) -> Progress {

@@ -28,7 +28,7 @@ expect_text err 'no such file or folder'
 expect_exit 0 "$PROGRAM" --help
 expect_text out usage
 
-# A process with little memory still gives an answer. This puzzle needs over a gigabyte.
+# Tallies rule this out, though a search through its positions would need over a gigabyte.
 cat > diamond.txt <<'END'
 square
 
@@ -54,8 +54,36 @@ finish
       . . .
         o
 END
+expect_exit 1 env STET_MEMORY=64M "$PROGRAM" diamond.txt
+expect_text out "Impossible, by a complete search"
+expect_exit 3 env STET_MEMORY=16M "$PROGRAM" diamond.txt
+
+# A process with little memory still gives an answer. This puzzle needs over a gigabyte.
+cat > ragged.txt <<'END'
+square
+
+start
+  o o o o o o o
+o o o o o o o o
+  o   o   o o o
+o o o o o o o o
+o . o o o o   o
+o o o o o   o o
+o o o o   o o o
+o o o o o o o o
+
+finish
+  . . . o . o .
+o . o . o o o o
+  o   o   o . o
+. . . . o o o .
+. . . . . o   .
+. . . . .   o .
+. . o .   . . .
+. . . . . o . .
+END
 for limit in 16M 64M; do
-  expect_exit 3 env STET_MEMORY=$limit "$PROGRAM" diamond.txt
+  expect_exit 3 env STET_MEMORY=$limit "$PROGRAM" ragged.txt
   expect_text out "Undecided: the search ran out of memory"
   expect_text out "all that this machine can spare"
 done

@@ -1,0 +1,24 @@
+import ./samples { Seed, diamond, long_cross, one_to_one, plain_reachable }
+
+const plenty = 1 << 30
+
+test "what it decides agrees with the plain model" (seed: Seed) {
+  puzzle = seed.puzzle()
+  is_solvable = plain_reachable(puzzle.board, puzzle.start).has(puzzle.finish)
+  match run(puzzle, plenty) {
+    some(:solved(jumps)) => expect is_solvable and puzzle.is_solved_by(jumps)
+    _ => expect not is_solvable
+  }
+}
+
+test "a tally shows the way through a puzzle that's too tight for the scouts" {
+  puzzle = one_to_one(diamond(), 2, 4)
+  expect run(puzzle, plenty) is some(:solved(jumps)) and puzzle.is_solved_by(jumps)
+}
+
+test "the census gets enough turns to rule out the hardest puzzles" {
+  puzzle = each(one_to_one(diamond(), 2, 40), one_to_one(long_cross(), 2, 2))
+  expect run(puzzle, plenty) is some(:exhausted(_))
+}
+
+test "with no memory, it decides nothing" { expect run(one_to_one(diamond(), 2, 19), 0) is none }
