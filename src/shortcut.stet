@@ -1,5 +1,6 @@
 // Tries to decide a puzzle in a few milliseconds, before the full search begins. Scouts look for a
 // solution, and once the first few have failed, they take turns with a census of tallies.
+import random
 import ./board { Jump, Puzzle }
 import ./mover { Direction }
 import ./scout { Scout }
@@ -42,7 +43,7 @@ pub fn run(puzzle: Puzzle, memory: Size) -> Outcome? {
   // On a small board, the full search is quicker than a wide scout.
   widest = min(min(last_width, 2 << (puzzle.board.size() / 3)), memory / bytes_per_width)
   var shortcut = Shortcut { puzzle, terrain: Terrain(puzzle.board), widest }
-  var width = first_width, direction = Direction.forward
+  var width = first_width, direction = Direction.forward, rng = random.new(0)
   while width <= widest {
     narrowest = F64(width).pow(starting_power).round().to_int_clamped(1, width)
     match Scout(puzzle, shortcut.terrain, puzzle.board.jumps, direction).run(narrowest, width) {
@@ -52,6 +53,7 @@ pub fn run(puzzle: Puzzle, memory: Size) -> Outcome? {
     }
 
     if shortcut.spend_credit() is some(outcome) { return outcome }
+    if width > first_width { shortcut.terrain.shake(edit rng) }
     (width, direction) = (wider(width), direction.opposite())
   }
 

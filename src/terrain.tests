@@ -14,3 +14,13 @@ test "a peg lands in its own family, and jumps over another's" (seed: Seed) {
     expect has(families[jump.from], jump.to) and not has(families[jump.from], jump.over)
   }
 }
+
+test "a shake breaks the symmetry, and replaces the last one" {
+  var terrain = Terrain(rectangle(5, 5)), rng = random.new(1)
+  level = terrain.costs_against(only(12))
+  expect level == level.reversed()
+  for _ in 0..100 { terrain.shake(edit rng) }
+  shaken = terrain.costs_against(only(12))
+  expect shaken != shaken.reversed()
+  for hole, cost in shaken { expect (cost - level[hole]).abs() <= 24 }
+}
