@@ -36,8 +36,12 @@ fn main() -> u8 {
     return io.report(exit_trouble, "pegjump: line {e.line}: {e.problem.message}")
   }
 
-  allowed = memory.allowance(options.memory)
-  verdict = solver.decide(puzzle, allowed << 20)
+  var allowed = memory.within_limit(options.memory)
+  verdict = solver.decide(puzzle, allowed << 20, () => {
+    allowed = memory.within_machine(allowed)
+    allowed << 20
+  })
+
   io.write_stdout(report.text(puzzle, verdict, report.Memory {
     requested: options.memory,
     allowed,

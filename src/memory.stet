@@ -3,18 +3,22 @@
 import runtime
 import unix { Machine }
 
-// This covers the program, its tables, and the positions that are passing between threads.
+// This covers the program, its tables, the shortcut, and the positions that are passing between
+// threads.
 const fixed_megabytes = 32
 
 pub type Megabytes = Int where 0 <= it < 1 << 36
 
-// Returns what was asked for, or less if the machine can't spare that much.
-pub fn allowance(requested: Megabytes) -> Megabytes {
-  var limits = List<Int>()
-  if runtime.read(:memory_limit) is some(bytes) { limits.push(bytes) }
-  if Machine.memory() is :ok(machine) { limits.push(machine.available) }
-  least = limits.min() else return requested
-  min(requested, safe_share(least >> 20))
+// Returns what was asked for, or less if the process's limit doesn't allow that much.
+pub fn within_limit(requested: Megabytes) -> Megabytes {
+  limit = runtime.read(:memory_limit) else return requested
+  min(requested, safe_share(limit >> 20))
+}
+
+// The same for what the machine can spare just now. Asking takes as long as solving most puzzles.
+pub fn within_machine(requested: Megabytes) -> Megabytes {
+  :ok(machine) = Machine.memory() else return requested
+  min(requested, safe_share(machine.available >> 20))
 }
 
 // The allocator holds up to a third more than the search is using, since freed blocks can't always

@@ -12,8 +12,9 @@ pub type Verdict =
   | exhausted(positions: Int)  // impossible, but only a search shows it
   | undecided                  // memory ran out
 
-// The search keeps at most `memory` bytes of positions.
-pub fn decide(puzzle: Puzzle, memory: Size) -> Verdict {
+// Keeps at most `memory` bytes of positions. If it comes to the full search, `to_spare` is asked
+// how many that may keep.
+pub fn decide(puzzle: Puzzle, memory: Size, to_spare: fn() -> Size) -> Verdict {
   tested claim if result is :solved(jumps) {
     leads(puzzle.board, puzzle.start, jumps, puzzle.finish)
   }
@@ -43,7 +44,7 @@ pub fn decide(puzzle: Puzzle, memory: Size) -> Verdict {
   }
 
   if early is some(:exhausted(positions)) { return :exhausted(positions) }
-  match search.run(puzzle, memory) {
+  match search.run(puzzle, to_spare()) {
     :solved(jumps) => solved(puzzle, jumps)
     :exhausted(positions) => :exhausted(positions)
     :out_of_memory => :undecided
