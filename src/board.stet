@@ -31,22 +31,23 @@ pub fn Board.new(grid: Grid, take places: List<Place>) -> Board {
   require places.size <= max_holes
   claim result.grid == grid and result.places == old places
 
+  near = List.filled_by(places.size, hole => neighbors_of(grid, places, hole))
   var jumps = List<Jump>()
-  for from in 0..places.size {
-    for over in 0..places.size {
+  for from, overs in near {
+    for tried, over in overs {
       invariant every jump: Jump {
         jumps.has(jump)
-          == ((jump.from < from or (jump.from == from and jump.over < over))
+          == ((jump.from < from or (jump.from == from and overs[..tried].has(jump.over)))
             and is_straight(grid, places, jump))
       }
 
-      if not are_neighbors(grid, places[from], places[over]) { continue }
-      for to in 0..places.size {
+      for seen, to in near[over] {
         invariant every jump: Jump {
           jumps.has(jump)
             == ((jump.from < from
                 or (jump.from == from
-                  and (jump.over < over or (jump.over == over and jump.to < to))))
+                  and (overs[..tried].has(jump.over)
+                    or (jump.over == over and near[over][..seen].has(jump.to)))))
               and is_straight(grid, places, jump))
         }
 
@@ -61,6 +62,26 @@ pub fn Board.new(grid: Grid, take places: List<Place>) -> Board {
 }
 
 pub fn Board.size(self) -> Int { @places.size }
+
+fn neighbors_of(grid: Grid, places: [Place], hole: Hole) -> List<Hole> {
+  require hole < places.size <= max_holes
+  claim every other: Hole {
+    result.has(other) == (other < places.size and are_neighbors(grid, places[hole], places[other]))
+  }
+
+  var neighbors = List<Hole>()
+  here = places[hole]
+  for index, place in places {
+    invariant every other: Hole {
+      neighbors.has(other) == (other < index and are_neighbors(grid, here, places[other]))
+    }
+
+    is_close = (-1 <= place.row - here.row <= 1) & (-2 <= place.column - here.column <= 2)
+    if is_close and are_neighbors(grid, here, place) { neighbors.push(index) }
+  }
+
+  neighbors
+}
 
 fn are_neighbors(grid: Grid, a: Place, b: Place) -> Bool {
   offset = ((a.row - b.row).abs(), (a.column - b.column).abs())

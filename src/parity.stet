@@ -13,9 +13,10 @@ pub fn find(puzzle: Puzzle) -> Weights? {
 
 // Every class is an exclusive or of some of these. This is Gaussian elimination modulo 2. It finds
 // the usual diagonal colorings, and also the extra classes of narrow or broken boards.
-fn basis(board: Board) -> List<Holes> {
+simd fn basis(board: Board) -> List<Holes> {
   var classes = List.filled_by(board.size(), hole => only(hole))
   for jump in board.jumps {
+    if jump.from > jump.to { continue }  // Its reverse has the same holes.
     at = classes.find_where(class => overlaps_oddly(class, jump.holes())) else continue
     pivot = classes.swap_remove(at)
     for edit class in classes {
