@@ -82,7 +82,7 @@ fn Tableau.cheapest_column(self, row: Int) -> Int? {
   best
 }
 
-fn Tableau.pivot(edit self, row: Int, column: Int) {
+simd fn Tableau.pivot(edit self, row: Int, column: Int) {
   var source = copy @rows[row]
   divisor = Divisor(@denominator)
   for index, edit other in @rows {
@@ -98,17 +98,31 @@ fn Tableau.pivot(edit self, row: Int, column: Int) {
   swap(edit @basic[row], edit @nonbasic[column - 1])
 }
 
-fn eliminate(edit row: [Int], source: [Int], column: Int, divisor: Divisor) {
+inline fn eliminate(edit row: [Int], source: [Int], column: Int, divisor: Divisor) {
   require source.size == row.size
 
   factor = row[column]
   pivot = source[column]
   if factor == 0 and pivot == divisor.value { return }
-  for index, edit entry in row {
-    entry = divisor.divide(i128(entry) * pivot - i128(factor) * source[index])
+  if are_small(row) and are_small(source) {
+    // With no product over 2^60, nothing wraps, and this loop can use vectors.
+    for index, edit entry in row {
+      entry = divisor.divide_small(entry *% pivot -% factor *% source[index])
+    }
+  } else {
+    for index, edit entry in row {
+      entry = divisor.divide(i128(entry) * pivot - i128(factor) * source[index])
+    }
   }
 
   row[column] = factor
+}
+
+// Whether each is between -2^30 and 2^30.
+inline fn are_small(entries: [Int]) -> Bool {
+  var bits = 0
+  for entry in entries { bits |= entry ^ (entry >> 63) }
+  bits < 1 << 30
 }
 
 // `value` is an odd number times 2^`twos`, and that odd number times `inverse` is 1 modulo 2^64.
@@ -134,4 +148,9 @@ inline fn Divisor.divide(self, multiple: i128) -> Int {
   quotient = Int.wrap(u64.wrap(multiple >> @twos) *% @inverse)
   if i128(quotient) * @value != multiple { panic("a tableau's entry isn't a whole Int") }
   quotient
+}
+
+// The same for a multiple that's an Int itself, whose quotient is sure to fit.
+inline fn Divisor.divide_small(self, multiple: Int) -> Int {
+  Int.wrap(u64.wrap(multiple >> @twos) *% @inverse)
 }

@@ -20,3 +20,16 @@ test "a multiple is divided exactly" (quotient: Int, value: Int) {
     expect Divisor(value).divide(i128(quotient) * value) == quotient
   }
 }
+
+test "a small multiple is too" (quotient: i32, value: i32) {
+  if value > 0 {
+    expect Divisor(value).divide_small(Int(quotient) * value) == quotient
+  }
+}
+
+test "rows of small and of large entries are eliminated alike" {
+  large = each(1 << 29, (1 << 30) - 1, 1 << 30, 1 << 33)
+  var row: List<Int> = [large, -large, 0]
+  eliminate(edit row, [large, large, -large], 0, Divisor(large))
+  expect row == [large, -2 * large, large]
+}
