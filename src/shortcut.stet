@@ -54,13 +54,11 @@ pub fn run(puzzle: Puzzle, memory: Size) -> Outcome? {
 
     if shortcut.spend_credit() is some(outcome) { return outcome }
     if width > first_width { shortcut.terrain.shake(edit rng) }
-    (width, direction) = (wider(width), direction.opposite())
+    (width, direction) = (2 * width, direction.opposite())
   }
 
   none
 }
-
-fn wider(width: Size) -> Size { width * 3 / 2 }
 
 fn Shortcut.price(self, width: Size) -> Int {
   credit_per_step * width * (@puzzle.start.count_ones() - @puzzle.finish.count_ones())
@@ -94,6 +92,6 @@ fn Shortcut.put_in_order(edit self, jumps: [Jump]) -> List<Jump>? {
     }
   }
 
-  @ordering_width = wider(width)
+  @ordering_width = 2 * width
   none
 }
