@@ -1,7 +1,9 @@
 import ./board { only }
+import ./parity
+import ./search
 import ./samples {
   Seed, all_holes, diamond, english, long_cross, one_to_one, plain_reachable, play_counted,
-  triangle,
+  rectangle, triangle,
 }
 
 fn first_finding(puzzle: Puzzle) -> Finding {
@@ -47,4 +49,43 @@ test "it stops when its credit runs out, and goes on from there" {
   }
 
   expect finding is :no_tally and turns > 5
+}
+
+// Finding a tally in one case would hide another case that had been lost.
+test "the cases of nested splits cover every pair of counts once" (counts: [u8; 4]) {
+  puzzle = one_to_one(triangle(4), 2, 3)
+  middle = Middle { start: puzzle.start, finish: puzzle.finish, outer_jumps: [] }
+  ledger = Ledger.between(puzzle.board, puzzle.start, puzzle.finish)
+  var inquiry = Inquiry { middle, rules: [], ledger, relaxation: Relaxation(ledger.jump_count) }
+  var covered = List<(Int, Int)>()
+  loop {
+    depth = inquiry.splits.size
+    if depth < 4 and inquiry.split(depth % 2, F64(counts[depth]) / 25.0) is :going_on { continue }
+    (first, second) = (inquiry.ledger.ranges[0], inquiry.ledger.ranges[1])
+    for a in first.low..=first.high {
+      for b in second.low..=second.high { covered.push((a, b)) }
+    }
+
+    if inquiry.next_case() is :refuted { break }
+  }
+
+  expect covered.sorted() == List.filled_by(81, both => (both / 9, both % 9))
+  expect inquiry.ledger.ranges == ledger.ranges
+}
+
+// Generated puzzles are seldom this tight.
+test "it agrees with the full search on the one-peg endings of whole boards" {
+  var ruled_out = 0
+  for board in [triangle(5), rectangle(4, 4), rectangle(4, 5), rectangle(3, 8), rectangle(3, 9)] {
+    for vacancy in [1, 2, 5, 12] {
+      for survivor in 1..=board.size() {
+        puzzle = one_to_one(board, vacancy, survivor)
+        if parity.find(puzzle) is not none or first_finding(puzzle) is not :no_tally { continue }
+        expect search.run(puzzle, 1 << 30) is :exhausted(_)
+        ruled_out += 1
+      }
+    }
+  }
+
+  expect ruled_out >= 10
 }

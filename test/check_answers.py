@@ -57,10 +57,10 @@ def play_at_random(rng, jumps, pegs, pegs_left):
     return pegs
 
 
-def check(grid, places, start, finish):
+def check(grid, places, start, finish, megabytes=16):
     """Returns the kind of answer that the program gave."""
     puzzle = f"{grid}\nstart\n{draw(places, start)}\nfinish\n{draw(places, finish)}\n"
-    command = [os.environ["PROGRAM"], "--memory", "16"]
+    command = [os.environ["PROGRAM"], "--memory", str(megabytes)]
     ran = subprocess.run(command, input=puzzle, capture_output=True, text=True)
     context = puzzle + ran.stdout + ran.stderr
     jumps = all_jumps(grid, places)
@@ -90,7 +90,67 @@ def check(grid, places, start, finish):
     return kind
 
 
+def centered(grid, widths):
+    return grid, [(r, max(widths) - w + 2 * i) for r, w in enumerate(widths) for i in range(w)]
+
+
+# Each board has its number of puzzles, and the vacancy and survivor of those that can be solved, or
+# of those that can't.
+SURVEY = [
+    (centered("square", [1, 3, 5, 7, 9, 7, 5, 3, 1]), 17, True, {(1, 3), (1, 18), (6, 9), (6, 34)}),
+    (centered("square", [3, 3, 3, 9, 9, 9, 3, 3, 3]), 36, False, {(1, 1)}),
+    (centered("square", [8] * 8), 18, False, set()),
+    (centered("triangular", range(1, 11)), 108, False, set()),
+    (centered("triangular", [5, 6, 7, 8, 9, 8, 7, 6, 5]), 117, False, set()),
+]
+
+
+def symmetries(grid, places):
+    def in_corner(points):
+        left, top = min(u for u, _ in points), min(v for _, v in points)
+        return [(u - left, v - top) for u, v in points]
+
+    original = turned = in_corner([(2 * r, c if grid == "square" else c - r) for r, c in places])
+    for _ in range(6):
+        for image in (in_corner(turned), in_corner([(v, u) for u, v in turned])):
+            if set(image) == set(original):
+                yield [original.index(point) for point in image]
+        turned = [(v if grid == "square" else u + v, -u) for u, v in turned]
+
+
+def whole_board_puzzles(grid, places):
+    """Lists the vacancy and survivor of each that parity allows, without turned or mirrored copies."""
+    basis = []
+
+    def reduced(holes):
+        for vector in basis:
+            holes = min(holes, holes ^ vector)
+        return holes
+
+    for jump in all_jumps(grid, places):
+        basis = sorted({*basis, reduced(sum(1 << hole for hole in jump))}, reverse=True)
+    images, holes = list(symmetries(grid, places)), range(len(places))
+    return [
+        (a, b)
+        for a in holes
+        for b in holes
+        if reduced((1 << len(places)) - 1 ^ 1 << a ^ 1 << b) == 0
+        and (a, b) == min((image[a], image[b]) for image in images)
+    ]
+
+
+def check_survey():
+    for (grid, places), count, are_solvable, listed in SURVEY:
+        puzzles = whole_board_puzzles(grid, places)
+        assert len(puzzles) == count
+        for vacancy, survivor in puzzles:
+            kind = check(grid, places, set(range(len(places))) - {vacancy}, {survivor}, 1024)
+            is_solvable = ((vacancy, survivor) in listed) == are_solvable
+            assert kind.startswith("Solved" if is_solvable else "Impossible"), (vacancy, survivor)
+
+
 def main():
+    check_survey()
     rng = random.Random(1)
     kinds = collections.Counter()
     for grid, places in BOARDS * int(sys.argv[1] if len(sys.argv) > 1 else 3):
