@@ -15,22 +15,22 @@ pub type Verdict =
 // Keeps at most `memory` bytes of positions. If it comes to the full search, `to_spare` is asked
 // how many that may keep.
 pub fn decide(puzzle: Puzzle, memory: Size, to_spare: fn() -> Size) -> Verdict {
-  tested claim if result is :solved(jumps) {
+  claim if result is :solved(jumps) {
     leads(puzzle.board, puzzle.start, jumps, puzzle.finish)
   }
 
-  tested claim if result is :blocked(_) { is_impossible(puzzle) }
-  tested claim if result is :blocked(:pagoda(weights)) {
+  claim if result is :blocked(_) { is_impossible(puzzle) }
+  claim if result is :blocked(:pagoda(weights)) {
     never_gains(puzzle.board, weights)
       and total(weights, puzzle.start) < total(weights, puzzle.finish)
   }
 
-  tested claim if result is :blocked(:parity(weights)) {
+  claim if result is :blocked(:parity(weights)) {
     keeps_parity(puzzle.board, weights)
       and (total(weights, puzzle.start) - total(weights, puzzle.finish)) % 2 != 0
   }
 
-  tested claim if result is :exhausted(_) {
+  claim if result is :exhausted(_) {
     shortcut.run returned some(:exhausted(_)) or search.run returned :exhausted(_)
   }
 
