@@ -25,7 +25,7 @@ const setup_per_entry = 3
 // A tally leaves few choices, so a narrow scout usually finds an order for it if there is one.
 const first_ordering_width = 256
 
-// All that's kept here takes less memory than this for each unit of a scout's width.
+// A scout takes less memory than this for each unit of its width.
 const bytes_per_width = 4096
 
 // `credit` is how much work the census is owed.
@@ -41,7 +41,8 @@ type Shortcut {
 // Keeps at most `memory` bytes of positions. Returns none if the puzzle needs the full search.
 pub fn run(puzzle: Puzzle, memory: Size) -> Outcome? {
   // On a small board, the full search is quicker than a wide scout.
-  widest = min(min(last_width, 2 << (puzzle.board.size() / 3)), memory / bytes_per_width)
+  worthwhile = (2 << (puzzle.board.size() / 3)).clamp(first_width, last_width)
+  widest = min(worthwhile, memory / bytes_per_width)
   var shortcut = Shortcut { puzzle, terrain: Terrain(puzzle.board), widest }
   var width = first_width, direction = Direction.forward, rng = random.new(0)
   while width <= widest {

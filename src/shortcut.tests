@@ -1,4 +1,4 @@
-import ./samples { Seed, diamond, long_cross, one_to_one, plain_reachable }
+import ./samples { Seed, diamond, drawn, long_cross, one_to_one, plain_reachable }
 
 const plenty = 1 << 30
 
@@ -22,3 +22,13 @@ test "the census gets enough turns to rule out the hardest puzzles" {
 }
 
 test "with no memory, it decides nothing" { expect run(one_to_one(diamond(), 2, 19), 0) is none }
+
+test "it solves the smallest puzzles, and those whose parts are drawn far apart" {
+  between = each("/", " ".repeat(4001), "/".repeat(4000))
+  puzzle = each(
+    drawn(:square, "o", "o"),
+    drawn(:square, "o o .", ". . o"),
+    drawn(:square, "o o .{between}. o o", ". . o{between}o . ."),
+  )
+  expect run(puzzle, plenty) is some(:solved(jumps)) and puzzle.is_solved_by(jumps)
+}

@@ -15,9 +15,7 @@ pub type Verdict =
 // Keeps at most `memory` bytes of positions. If it comes to the full search, `to_spare` is asked
 // how many that may keep.
 pub fn decide(puzzle: Puzzle, memory: Size, to_spare: fn() -> Size) -> Verdict {
-  claim if result is :solved(jumps) {
-    leads(puzzle.board, puzzle.start, jumps, puzzle.finish)
-  }
+  claim if result is :solved(jumps) { leads(puzzle.board, puzzle.start, jumps, puzzle.finish) }
 
   claim if result is :blocked(_) { is_impossible(puzzle) }
   claim if result is :blocked(:pagoda(weights)) {
