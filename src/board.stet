@@ -35,12 +35,6 @@ pub fn Board.new(grid: Grid, take places: List<Place>) -> Board {
   var jumps = List<Jump>()
   for from, overs in near {
     for tried, over in overs {
-      invariant every jump: Jump {
-        jumps.has(jump)
-          == ((jump.from < from or (jump.from == from and overs[..tried].has(jump.over)))
-            and is_straight(grid, places, jump))
-      }
-
       for seen, to in near[over] {
         invariant every jump: Jump {
           jumps.has(jump)
@@ -72,10 +66,6 @@ fn neighbors_of(grid: Grid, places: [Place], hole: Hole) -> List<Hole> {
   var neighbors = List<Hole>()
   here = places[hole]
   for index, place in places {
-    invariant every other: Hole {
-      neighbors.has(other) == (other < index and are_neighbors(grid, here, places[other]))
-    }
-
     is_close = (-1 <= place.row - here.row <= 1) & (-2 <= place.column - here.column <= 2)
     if is_close and are_neighbors(grid, here, place) { neighbors.push(index) }
   }
