@@ -105,10 +105,16 @@ inline fn eliminate(edit row: [Int], source: [Int], column: Int, divisor: Diviso
   pivot = source[column]
   if factor == 0 and pivot == divisor.value { return }
   if are_small(row) and are_small(source) {
-    // With no product over 2^60, nothing wraps, and this loop can use vectors.
+    // With no product over 2^60, there's no need for wider numbers, and this loop can use vectors.
+    (small_pivot, small_factor) = (Small(pivot), Small(factor))
+    var is_exact = true
     for index, edit entry in row {
-      entry = divisor.divide_small(entry *% pivot -% factor *% source[index])
+      multiple = Small(entry) * small_pivot - small_factor * Small(source[index])
+      entry = divisor.divide_small(multiple)
+      is_exact = is_exact & divisor.confirms(multiple, entry)
     }
+
+    if not is_exact { panic("a tableau's entry isn't a whole Int") }
   } else {
     for index, edit entry in row {
       entry = divisor.divide(i128(entry) * pivot - i128(factor) * source[index])
@@ -118,7 +124,8 @@ inline fn eliminate(edit row: [Int], source: [Int], column: Int, divisor: Diviso
   row[column] = factor
 }
 
-// Whether each is between -2^30 and 2^30.
+type Small = Int where -(1 << 30) <= it < 1 << 30
+
 inline fn are_small(entries: [Int]) -> Bool {
   var bits = 0
   for entry in entries { bits |= entry ^ (entry >> 63) }
@@ -126,7 +133,8 @@ inline fn are_small(entries: [Int]) -> Bool {
 }
 
 // `value` is an odd number times 2^`twos`, and that odd number times `inverse` is 1 modulo 2^64.
-type Divisor { value: Int, twos: Shift, inverse: u64 }
+// A quotient up to `safe_quotient` can be multiplied back without leaving an Int.
+type Divisor { value: Int, twos: Shift, inverse: u64, safe_quotient: Int }
 
 type Shift = Int where 0 <= it < 64
 
@@ -139,7 +147,7 @@ fn Divisor.new(value: Int) -> Divisor {
   // An odd number is its own inverse modulo 8, and each of Newton's steps doubles the correct bits.
   var inverse = odd
   for _ in 0..5 { inverse = inverse *% (2 -% odd *% inverse) }
-  Divisor { value, twos, inverse }
+  Divisor { value, twos, inverse, safe_quotient: Int.max_value() / value }
 }
 
 // Divides by multiplying, which is faster. That only works if nothing is left over and the
@@ -150,7 +158,12 @@ inline fn Divisor.divide(self, multiple: i128) -> Int {
   quotient
 }
 
-// The same for a multiple that's an Int itself, whose quotient is sure to fit.
+// The same for a multiple that's an Int itself. `confirms` makes sure of the answer.
 inline fn Divisor.divide_small(self, multiple: Int) -> Int {
   Int.wrap(u64.wrap(multiple >> @twos) *% @inverse)
+}
+
+// The product is right modulo 2^64, and can't have wrapped if the quotient is safe.
+inline fn Divisor.confirms(self, multiple: Int, quotient: Int) -> Bool {
+  (quotient <= @safe_quotient) & (~quotient < @safe_quotient) & (quotient *% @value == multiple)
 }

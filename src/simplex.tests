@@ -27,6 +27,12 @@ test "a small multiple is too" (quotient: i32, value: i32) {
   }
 }
 
+test "a quotient is confirmed only if nothing was left over" (multiple: i32, value: i32) {
+  if value <= 0 { return }
+  divisor = Divisor(value)
+  expect divisor.confirms(multiple, divisor.divide_small(multiple)) == (multiple % value == 0)
+}
+
 test "rows of small and of large entries are eliminated alike" {
   large = each(1 << 29, (1 << 30) - 1, 1 << 30, 1 << 33)
   var row: List<Int> = [large, -large, 0]
