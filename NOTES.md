@@ -3,7 +3,9 @@
 ## Open questions about the spec
 - **Is a finished search a proof?** The spec promises a short proof only "where it can find one".
   When every sequence of jumps has been ruled out and there's no short proof, the answer is
-  "impossible", and it says that it rests on the search alone.
+  "impossible", and it says that it rests on the search alone. That includes a search that rules
+  out every count of the jumps between the first few and the last few. The answer then gives only
+  the few positions that it went through, and not the cases.
 - **May the finish be "one peg, anywhere"?** The spec says "a finish", so it's one exact position.
 - **How do parity classes prune a search?** No jump changes a position's class, so the class is
   tested once, before the search, and rules out all of it or none.
@@ -25,5 +27,7 @@
   comment isn't a row. A tab in a drawing is refused.
 - The start and the finish may be indented differently, but have to have the same holes.
 - `--memory` is lowered to three fifths of what the machine or its limits leave, after 32 MB for the
-  program itself. An undecided answer says if that happened.
+  program itself. An undecided answer says if that happened. The first milliseconds of a search keep
+  to the limits, but don't ask what the machine has free.
+- Of a puzzle's solutions, any one may be printed, but always the same one for the same memory.
 - With the same memory, a puzzle gets the same answer on any number of cores.
