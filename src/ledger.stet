@@ -1,5 +1,7 @@
 // A ledger says what's known about how many times each jump is made in a solution, whatever their
 // order. Other modules propose that it can't be met, and this one decides, in whole numbers.
+part proofs/ledger
+
 import ./board { Board, Holes, has }
 
 pub data Range { low: Int, high: Int }
@@ -13,6 +15,7 @@ pub type Ledger {
   pub readonly sums: List<List<Term>>,
   pub readonly ranges: List<Range>,
 }
+  claim @ranges.size == @jump_count + @sums.size
 
 // Each hole loses as many pegs as the jumps take from it, less those that they put in it.
 pub fn Ledger.between(board: Board, start: Holes, finish: Holes) -> Ledger {
@@ -62,24 +65,102 @@ pub fn Ledger.is_met_by(self, counts: [Int], denominator: Int) -> Bool {
 // function.
 pub fn Ledger.is_refuted_by(self, weights: [Int]) -> Bool {
   require weights.size == @sums.size
-
-  var by_jump = List.filled(@jump_count, 0)
-  for index, terms in @sums {
-    for term in terms { by_jump[term.jump] += weights[index] * term.factor }
+  claim every counts: List<Int> {
+    if result { not @allows(counts) }
   }
 
-  of_jumps = weighted_total(by_jump, @ranges[..@jump_count])
+  of_jumps = weighted_total(@weights_by_jump(weights), @ranges[..@jump_count])
   of_sums = weighted_total(weights, @ranges[@jump_count..])
+  prove every counts: List<Int> {
+    if @allows(counts) { are_within(totals(@sums, counts), @ranges[@jump_count..]) }
+  }
+
   of_jumps.high < of_sums.low or of_sums.high < of_jumps.low
 }
 
+fn Ledger.weights_by_jump(self, weights: [Int]) -> List<Int> {
+  require weights.size == @sums.size
+  claim result.size == @jump_count
+  claim every counts: List<Int> {
+    if counts.size == @jump_count { dot(result, counts) == dot(weights, totals(@sums, counts)) }
+  }
+
+  var by_jump = List.filled(@jump_count, 0)
+  for index, terms in @sums {
+    invariant by_jump.size == @jump_count
+    invariant every counts: List<Int> {
+      if counts.size == @jump_count {
+        dot(by_jump, counts) == dot(weights[..index], totals(@sums, counts))
+      }
+    }
+
+    add_terms(edit by_jump, terms, weights[index])
+  }
+
+  by_jump
+}
+
+inline fn add_terms(edit by_jump: [Int], terms: [Term], weight: Int) {
+  claim every counts: List<Int> {
+    dot(by_jump, counts) == dot(old by_jump, counts) + weight * total(terms, counts)
+  }
+
+  for done, term in terms {
+    invariant every counts: List<Int> {
+      dot(by_jump, counts) == dot(old by_jump, counts) + weight * total(terms[..done], counts)
+    }
+
+    spec before = by_jump
+    by_jump[term.jump] += weight * term.factor
+    prove every counts: List<Int> {
+      dot(by_jump, counts) == dot(before, counts) + weight * (term.factor * item(counts, term.jump))
+    } by {
+      dot_after_change(before, counts, term.jump, weight * term.factor)
+    }
+  }
+}
+
 fn weighted_total(weights: [Int], ranges: [Range]) -> Range {
+  claim every values: List<Int> {
+    if are_within(values, ranges) { result.has(dot(weights, values)) }
+  }
+
   var low = 0, high = 0
   for index, weight in weights {
+    invariant every values: List<Int> {
+      if are_within(values, ranges) { low <= dot(weights[..index], values) <= high }
+    }
+
     (one, other) = (weight * ranges[index].low, weight * ranges[index].high)
     low += min(one, other)
     high += max(one, other)
   }
 
   Range { low, high }
+}
+
+pub spec fn Range.has(self, value: Int) -> Bool { @low <= value <= @high }
+
+pub spec fn are_within(values: [Int], ranges: [Range]) -> Bool {
+  values.size == ranges.size and every index in 0..values.size { ranges[index].has(values[index]) }
+}
+
+// What a sum comes to, if each jump is made this many times.
+pub spec fn total(terms: [Term], counts: [Int]) -> Int {
+  terms.sum(term => term.factor * item(counts, term.jump))
+}
+
+pub spec fn item(numbers: [Int], index: Int) -> Int {
+  if 0 <= index < numbers.size { numbers[index] } else { 0 }
+}
+
+// Whether each jump's count is in its range, and so is each sum.
+pub spec fn Ledger.allows(self, counts: [Int]) -> Bool {
+  are_within(counts, @ranges[..@jump_count]) and @sums_allow(counts)
+}
+
+pub spec fn Ledger.sums_allow(self, counts: [Int]) -> Bool {
+  every index in 0..@sums.size {
+    @ranges[@jump_count + index].has(total(@sums[index], counts))
+  }
 }
