@@ -2,7 +2,8 @@
 // order. Other modules propose that it can't be met, and this one decides, in whole numbers.
 part proofs/ledger
 
-import ./board { Board, Holes, has }
+import ./board { Board, Holes, Jump, has, jump_changes_three_holes }
+import ./game { is_game, is_made, joins, length_is_known, part_is_a_game }
 
 pub data Range { low: Int, high: Int }
 
@@ -19,21 +20,61 @@ pub type Ledger {
 
 // Each hole loses as many pegs as the jumps take from it, less those that they put in it.
 pub fn Ledger.between(board: Board, start: Holes, finish: Holes) -> Ledger {
+  claim result.jump_count == board.jumps.size
+  claim every path: List<Holes> {
+    if joins(board, path, start, finish) { result.allows(counts_in(board, path)) }
+  }
+
+  sums = sums_by_hole(board)
+  length = max(start.count_ones() - finish.count_ones(), 0)
+  var ranges = List.filled(board.jumps.size, Range { low: 0, high: length })
+  for hole in 0..board.size() {
+    invariant ranges.size == board.jumps.size + hole
+    invariant every index in 0..board.jumps.size { ranges[index] == Range { low: 0, high: length } }
+    invariant every done in 0..hole {
+      ranges[board.jumps.size + done].has(Int(has(start, done)) - Int(has(finish, done)))
+    }
+
+    loss = Int(has(start, hole)) - Int(has(finish, hole))
+    ranges.push(Range { low: loss, high: loss })
+  }
+
+  ledger = Ledger { jump_count: board.jumps.size, sums, ranges }
+  prove every path: List<Holes> {
+    if joins(board, path, start, finish) { ledger.allows(counts_in(board, path)) }
+  } by {
+    length_is_known(board, path)
+    prove every hole in 0..board.size() {
+      total(ledger.sums[hole], counts_in(board, path))
+        == Int(has(start, hole)) - Int(has(finish, hole))
+    } by {
+      losses_add_up(board, ledger.sums[hole], hole, path)
+    }
+  }
+
+  ledger
+}
+
+fn sums_by_hole(board: Board) -> List<List<Term>> {
+  claim result.size == board.size()
+  claim every hole in 0..board.size() { counts_losses(board, result[hole], hole) }
+
   var sums = List.filled(board.size(), List<Term>())
   for index, jump in board.jumps {
+    invariant sums.size == board.size()
+    invariant every hole in 0..board.size() {
+      every other in 0..board.jumps.size {
+        factor_of(sums[hole], other)
+          == if other < index { loss_by(board.jumps[other], hole) } else { 0 }
+      }
+    }
+
     sums[jump.from].push(Term { jump: index, factor: 1 })
     sums[jump.over].push(Term { jump: index, factor: 1 })
     sums[jump.to].push(Term { jump: index, factor: -1 })
   }
 
-  length = max(start.count_ones() - finish.count_ones(), 0)
-  var ranges = List.filled(board.jumps.size, Range { low: 0, high: length })
-  for hole in 0..board.size() {
-    loss = Int(has(start, hole)) - Int(has(finish, hole))
-    ranges.push(Range { low: loss, high: loss })
-  }
-
-  Ledger { jump_count: board.jumps.size, sums, ranges }
+  sums
 }
 
 pub fn Ledger.add_sum(edit self, take terms: List<Term>, range: Range) {
@@ -163,4 +204,20 @@ pub spec fn Ledger.sums_allow(self, counts: [Int]) -> Bool {
   every index in 0..@sums.size {
     @ranges[@jump_count + index].has(total(@sums[index], counts))
   }
+}
+
+// How much a sum rises each time that a jump is made.
+pub spec fn factor_of(terms: [Term], jump: Int) -> Int {
+  terms.sum(term => if term.jump == jump { term.factor } else { 0 })
+}
+
+// How many times a game makes each of the board's jumps.
+pub spec fn counts_in(board: Board, path: [Holes]) -> [Int] {
+  claim result.size == board.jumps.size
+  claim every count in result { 0 <= count < max(path.size, 1) }
+
+  if path.size <= 1 { return board.jumps.map(_ => 0) }
+  later = counts_in(board, path[1..])
+  first = board.jumps.find_where(jump => is_made(jump, path[0], path[1])) else return later
+  later.with_item_at(first, later[first] + 1)
 }
