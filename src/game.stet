@@ -1,6 +1,7 @@
 // Games, for the proofs that a search loses no solution. A game is written as the positions that it
 // passes through, since the searches keep positions and not jumps. Nothing here is compiled.
 import ./board { Board, Hole, Holes, Jump, Puzzle, has, leads, only }
+import ./mover { Direction }
 import ./obstacle { is_impossible }
 
 pub spec fn is_made(jump: Jump, before: Holes, after: Holes) -> Bool {
@@ -25,6 +26,28 @@ pub spec fn solves(path: [Holes], puzzle: Puzzle) -> Bool {
 
 pub spec fn can_reach(board: Board, start: Holes, finish: Holes) -> Bool {
   any path: List<Holes> { joins(board, path, start, finish) }
+}
+
+// The position that's this many jumps from where a search in that direction begins.
+pub spec fn position_at(path: [Holes], direction: Direction, depth: Int) -> Holes {
+  require 0 <= depth < path.size
+
+  path[if direction is :forward { depth } else { path.size - 1 - depth }]
+}
+
+// Whether one jump, made or taken back, goes from `here` to `next`.
+pub spec fn is_step(board: Board, direction: Direction, here: Holes, next: Holes) -> Bool {
+  if direction is :forward { is_move(board, here, next) } else { is_move(board, next, here) }
+}
+
+pub proof fn game_has_steps(board: Board, path: [Holes], direction: Direction, depth: Int) {
+  require is_game(board, path), 0 <= depth < path.size - 1
+  claim is_step(
+    board,
+    direction,
+    position_at(path, direction, depth),
+    position_at(path, direction, depth + 1),
+  )
 }
 
 pub proof fn jump_flips_its_holes(jump: Jump, before: Holes, after: Holes) {

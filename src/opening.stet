@@ -1,6 +1,10 @@
 // Lists the few ways in which a puzzle can begin and end. Those jumps often waste weight that a
 // pagoda function can't spare, so the rest is easier to rule out than the whole.
 import ./board { Board, Holes, Jump, Puzzle }
+import ./game {
+  can_reach, game_has_steps, is_made, is_step, jump_flips_its_holes, length_is_known,
+  part_is_a_game, position_at, solves,
+}
 import ./mover { Direction }
 
 // Each end is followed for as long as it leads to no more positions than this.
@@ -14,33 +18,94 @@ pub data Openings { middles: List<Middle>, positions: Int }
 
 type Line { pegs: Holes, jumps: List<Jump> }
 
-pub fn find(puzzle: Puzzle) -> Openings {
-  var gap = puzzle.start.count_ones() - puzzle.finish.count_ones(), positions = 0
-  var ends = List<List<Line>>()
-  for direction in Direction.all {
-    var lines: List<Line> = [Line { pegs: direction.opposite().goal(puzzle), jumps: [] }]
-    positions += 1
-    while gap > 0 and not lines.is_empty() {
-      lines = extend(puzzle.board, lines, direction) else break
-      positions += lines.size
-      gap -= 1
-    }
+// The lines from one end, which each have `depth` jumps.
+type End { lines: List<Line>, depth: Size, positions: Int }
 
-    ends.push(lines)
+pub fn find(puzzle: Puzzle) -> Openings {
+  claim if can_reach(puzzle.board, puzzle.start, puzzle.finish) {
+    any middle in result.middles { middle.is_solvable(puzzle.board) }
   }
 
-  middles = ends[0].flat_map(first => ends[1].map(last => {
-    Middle { start: first.pegs, finish: last.pegs, outer_jumps: first.jumps + last.jumps }
-  }))
+  gap = puzzle.start.count_ones() - puzzle.finish.count_ones()
+  firsts = follow(puzzle, :forward, gap)
+  lasts = follow(puzzle, :backward, gap - firsts.depth)
+  middles = pair_up(firsts.lines, lasts.lines)
+  prove every path: List<Holes> {
+    if solves(path, puzzle) {
+      any middle in middles { middle.is_solvable(puzzle.board) }
+    }
+  } by {
+    length_is_known(puzzle.board, path)
+    part_is_a_game(puzzle.board, path, firsts.depth, path.size - lasts.depth)
+    start = position_at(path, :forward, firsts.depth)
+    finish = position_at(path, :backward, lasts.depth)
+    prove can_reach(puzzle.board, start, finish)
+    prove ends_at(firsts.lines, start) and ends_at(lasts.lines, finish)
+  }
 
-  Openings { middles, positions }
+  Openings { middles, positions: firsts.positions + lasts.positions }
+}
+
+// Follows one end of the puzzle, for at most `gap` jumps.
+fn follow(puzzle: Puzzle, direction: Direction, gap: Int) -> End {
+  claim result.depth <= max(gap, 0)
+  claim every path: List<Holes> {
+    if solves(path, puzzle) and gap < path.size {
+      ends_at(result.lines, position_at(path, direction, result.depth))
+    }
+  }
+
+  var lines: List<Line> = [Line { pegs: direction.opposite().goal(puzzle), jumps: [] }]
+  var depth: Size = 0, positions = 1
+  while depth < gap and not lines.is_empty() {
+    invariant depth <= max(gap, 0)
+    invariant every path: List<Holes> {
+      if solves(path, puzzle) and gap < path.size {
+        ends_at(lines, position_at(path, direction, depth))
+      }
+    }
+
+    longer = extend(puzzle.board, lines, direction) else break
+    prove every path: List<Holes> {
+      if solves(path, puzzle) and gap < path.size {
+        ends_at(longer, position_at(path, direction, depth + 1))
+      }
+    } by {
+      game_has_steps(puzzle.board, path, direction, depth)
+      prove ends_at(lines, position_at(path, direction, depth))
+    }
+
+    lines = longer
+    positions += lines.size
+    depth += 1
+  }
+
+  End { lines, depth, positions }
 }
 
 // Returns a line to every position that's one jump further on, unless there are too many.
 fn extend(board: Board, lines: [Line], direction: Direction) -> List<Line>? {
+  claim if result is some(longer) {
+    every line in lines {
+      every next: Holes {
+        if is_step(board, direction, line.pegs, next) { ends_at(longer, next) }
+      }
+    }
+  }
+
   var longer = List<Line>()
-  for line in lines {
-    for jump in board.jumps {
+  for done, line in lines {
+    invariant every earlier in lines[..done] {
+      has_jumps(longer, earlier.pegs, board.jumps, direction)
+    }
+
+    for tried, jump in board.jumps {
+      invariant every earlier in lines[..done] {
+        has_jumps(longer, earlier.pegs, board.jumps, direction)
+      }
+
+      invariant has_jumps(longer, line.pegs, board.jumps[..tried], direction)
+
       if not jump.is_open(if direction is :forward { line.pegs } else { ~line.pegs }) { continue }
       pegs = line.pegs ^ jump.holes()
       if longer.any(other => other.pegs == pegs) { continue }
@@ -49,5 +114,52 @@ fn extend(board: Board, lines: [Line], direction: Direction) -> List<Line>? {
     }
   }
 
+  prove every line in lines {
+    every next: Holes {
+      if is_step(board, direction, line.pegs, next) { ends_at(longer, next) }
+    }
+  } by {
+    jumps_are_steps(board, longer, line.pegs, direction)
+  }
+
   longer
+}
+
+fn pair_up(firsts: [Line], lasts: [Line]) -> List<Middle> {
+  claim every first in firsts {
+    every last in lasts {
+      any middle in result { middle.start == first.pegs and middle.finish == last.pegs }
+    }
+  }
+
+  firsts.flat_map(first => lasts.map(last => {
+    Middle { start: first.pegs, finish: last.pegs, outer_jumps: first.jumps + last.jumps }
+  }))
+}
+
+pub spec fn Middle.is_solvable(self, board: Board) -> Bool { can_reach(board, @start, @finish) }
+
+spec fn ends_at(lines: [Line], pegs: Holes) -> Bool {
+  any line in lines { line.pegs == pegs }
+}
+
+// Whether there's a line to where each of these jumps leads from `pegs`, if it's open.
+spec fn has_jumps(lines: [Line], pegs: Holes, jumps: [Jump], direction: Direction) -> Bool {
+  every jump in jumps {
+    if jump.is_open(if direction is :forward { pegs } else { ~pegs }) {
+      ends_at(lines, pegs ^ jump.holes())
+    }
+  }
+}
+
+proof fn jumps_are_steps(board: Board, lines: [Line], pegs: Holes, direction: Direction) {
+  require has_jumps(lines, pegs, board.jumps, direction)
+  claim every next: Holes {
+    if is_step(board, direction, pegs, next) { ends_at(lines, next) }
+  } by {
+    (before, after) = if direction is :forward { (pegs, next) } else { (next, pegs) }
+    if board.jumps.first_where(jump => is_made(jump, before, after)) is some(jump) {
+      jump_flips_its_holes(jump, before, after)
+    }
+  }
 }
