@@ -78,12 +78,21 @@ fn sums_by_hole(board: Board) -> List<List<Term>> {
 }
 
 pub fn Ledger.add_sum(edit self, take terms: List<Term>, range: Range) {
+  claim @jump_ranges() == (old self).jump_ranges()
+  claim every counts: List<Int> {
+    if (old self).sums_allow(counts) and range.has(total(terms, counts)) { @sums_allow(counts) }
+  }
+
   @sums.push(terms)
   @ranges.push(range)
 }
 
 pub fn Ledger.set_range(edit self, jump: Size, range: Range) {
   require jump < @jump_count
+  claim @jump_ranges() == (old self).jump_ranges().with_item_at(jump, range)
+  claim every counts: List<Int> {
+    if (old self).sums_allow(counts) { @sums_allow(counts) }
+  }
 
   @ranges[jump] = range
 }
@@ -197,8 +206,10 @@ pub spec fn item(numbers: [Int], index: Int) -> Int {
 
 // Whether each jump's count is in its range, and so is each sum.
 pub spec fn Ledger.allows(self, counts: [Int]) -> Bool {
-  are_within(counts, @ranges[..@jump_count]) and @sums_allow(counts)
+  are_within(counts, @jump_ranges()) and @sums_allow(counts)
 }
+
+pub spec fn Ledger.jump_ranges(self) -> [Range] { @ranges[..@jump_count] }
 
 pub spec fn Ledger.sums_allow(self, counts: [Int]) -> Bool {
   every index in 0..@sums.size {

@@ -2,7 +2,9 @@
 // solution, and once the first few have failed, they take turns with a census of tallies.
 import random
 import ./board { Jump, Puzzle }
+import ./game { can_reach, impossible_without_a_game }
 import ./mover { Direction }
+import ./obstacle { is_impossible }
 import ./scout { Scout }
 import ./tally { Census }
 import ./terrain { Terrain }
@@ -40,12 +42,19 @@ type Shortcut {
 
 // Keeps at most `memory` bytes of positions. Returns none if the puzzle needs the full search.
 pub fn run(puzzle: Puzzle, memory: Size) -> Outcome? {
+  // This holds however little memory or credit there is, and whatever the scouts report.
+  claim if result is some(:exhausted(_)) { is_impossible(puzzle) }
+
+  proof impossible_without_a_game(puzzle)
+
   // On a small board, the full search is quicker than a wide scout.
   worthwhile = (2 << (puzzle.board.size() / 3)).clamp(first_width, last_width)
   widest = min(worthwhile, memory / bytes_per_width)
   var shortcut = Shortcut { puzzle, terrain: Terrain(puzzle.board), widest }
   var width = first_width, direction = Direction.forward, rng = random.new(0)
   while width <= widest {
+    invariant shortcut.puzzle == puzzle and shortcut.has_lost_nothing()
+
     narrowest = F64(width).pow(starting_power).round().to_int_clamped(1, width)
     match Scout(puzzle, shortcut.terrain, puzzle.board.jumps, direction).run(narrowest, width) {
       :found(jumps) => return :solved(jumps)
@@ -66,12 +75,20 @@ fn Shortcut.price(self, width: Size) -> Int {
 }
 
 fn Shortcut.spend_credit(edit self) -> Outcome? {
+  proved require @has_lost_nothing()
+  claim @puzzle == old @puzzle and @has_lost_nothing()
+  claim if result is some(:exhausted(_)) {
+    not can_reach(@puzzle.board, @puzzle.start, @puzzle.finish)
+  }
+
   board = @puzzle.board
   if @census is none and @credit >= setup_per_entry * board.size() * board.jumps.size {
     @census = Census(@puzzle)
   }
 
   loop {
+    invariant @has_lost_nothing()
+
     edit census = @census else return none
     match census.advance(board, edit @credit) {
       :nothing_yet => return none
@@ -95,4 +112,10 @@ fn Shortcut.put_in_order(edit self, jumps: [Jump]) -> List<Jump>? {
 
   @ordering_width = 2 * width
   none
+}
+
+spec fn Shortcut.has_lost_nothing(self) -> Bool {
+  census = @census else return true
+  census.has_a_solution(@puzzle.board)
+    or not can_reach(@puzzle.board, @puzzle.start, @puzzle.finish)
 }

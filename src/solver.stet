@@ -28,9 +28,7 @@ pub fn decide(puzzle: Puzzle, memory: Size, to_spare: fn() -> Size) -> Verdict {
       and (total(weights, puzzle.start) - total(weights, puzzle.finish)) % 2 != 0
   }
 
-  claim if result is :exhausted(_) {
-    shortcut.run returned some(:exhausted(_)) or search.run returned :exhausted(_)
-  }
+  claim if result is :exhausted(_) { is_impossible(puzzle) or search.run returned :exhausted(_) }
 
   if find_simple_obstacle(puzzle) is some(found) { return blocked(puzzle, found) }
 
