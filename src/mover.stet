@@ -5,7 +5,7 @@
 // holes that follow each other along that axis are adjacent.
 import ./board { Board, Grid, Hole, Holes, Jump, Place, Puzzle, only }
 import ./shuffle { Shuffle }
-import ./symmetry { Symmetry, max_symmetries }
+import ./symmetry { Symmetry, are_sound, max_symmetries }
 
 // Going backward takes jumps back.
 pub type Direction = forward | backward
@@ -32,6 +32,7 @@ pub type Mover { axes: List<Axis>, mirrors: List<Shuffle> } where mirrors.size <
 // The identity has to be the first of the symmetries.
 pub fn Mover.new(board: Board, symmetries: [Symmetry]) -> Mover {
   mirrors = symmetries[1..].map(symmetry => Shuffle(symmetry))
+  if not are_sound(board, mirrors) { panic("the symmetries failed their check") }
   axes = steps(board.grid).map(((down, right)) => Axis(board, mirrors, down, right))
   Mover { axes, mirrors }
 }

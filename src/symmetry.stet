@@ -1,6 +1,13 @@
 // Finds the rotations and reflections that leave a whole puzzle as it is. Positions that differ by
 // one of those are solvable together, so the search needs only one of them.
-import ./board { Grid, Hole, Holes, Place, Puzzle, has }
+part proofs/symmetry
+
+import ./board {
+  Board, Grid, Hole, Holes, Jump, Place, Puzzle, has, jump_changes_three_holes, max_holes,
+}
+import ./game { can_reach, is_made, is_move, is_step, joins }
+import ./mover { Direction }
+import ./shuffle { Shuffle, same_holes }
 
 // A hexagon has six rotations and six reflections.
 pub const max_symmetries = 12
@@ -60,4 +67,65 @@ fn keeps(symmetry: Symmetry, pegs: Holes) -> Bool {
   }
 
   true
+}
+
+// Checks all that a search relies on, of the symmetries other than the identity: each takes jumps
+// to jumps, each can be undone by another, and two in a row make a third or the identity.
+pub fn are_sound(board: Board, mirrors: [Shuffle]) -> Bool {
+  claim result == is_group(board, mirrors)
+
+  mirrors.all(mirror => {
+    takes_jumps_to_jumps(board, mirror)
+      and mirrors.any(other => undoes(other, mirror) and undoes(mirror, other))
+      and mirrors.all(second => {
+        undoes(second, mirror) or mirrors.any(both => is_product(both, mirror, second))
+      })
+  })
+}
+
+fn takes_jumps_to_jumps(board: Board, mirror: Shuffle) -> Bool {
+  claim result == every jump in board.jumps { board.jumps.has(source_of(mirror, jump)) }
+
+  board.jumps.all(jump => board.jumps.has(source_of(mirror, jump)))
+}
+
+fn source_of(mirror: Shuffle, jump: Jump) -> Jump {
+  Jump {
+    from: mirror.sources[jump.from],
+    over: mirror.sources[jump.over],
+    to: mirror.sources[jump.to],
+  }
+}
+
+fn undoes(second: Shuffle, first: Shuffle) -> Bool {
+  every hole in 0..max_holes { first.sources[second.sources[hole]] == hole }
+}
+
+fn is_product(both: Shuffle, first: Shuffle, second: Shuffle) -> Bool {
+  every hole in 0..max_holes { first.sources[second.sources[hole]] == both.sources[hole] }
+}
+
+pub spec fn is_group(board: Board, mirrors: [Shuffle]) -> Bool {
+  opaque
+
+  every mirror in mirrors {
+    (every jump in board.jumps { board.jumps.has(source_of(mirror, jump)) })
+      and (any other in mirrors { undoes(other, mirror) and undoes(mirror, other) })
+      and every second in mirrors {
+        undoes(second, mirror) or any both in mirrors { is_product(both, mirror, second) }
+      }
+  }
+}
+
+// The canonical position, which stands for all of its images.
+pub spec fn least_image(mirrors: [Shuffle], pegs: Holes) -> Holes {
+  claim result <= pegs and every mirror in mirrors { result <= mirror.image(pegs) }
+  claim result == pegs or any mirror in mirrors { result == mirror.image(pegs) }
+
+  last = mirrors.last() else return pegs
+  min(least_image(mirrors[..mirrors.size - 1], pegs), last.image(pegs))
+}
+
+pub spec fn all_keep(mirrors: [Shuffle], pegs: Holes) -> Bool {
+  every mirror in mirrors { mirror.image(pegs) == pegs }
 }

@@ -32,3 +32,24 @@ test "symmetries take jumps to jumps, and one after another is a third" (seed: S
     for other in symmetries { expect symmetries.has(image.map(hole => other[hole])) }
   }
 }
+
+fn pass_their_check(board: Board, symmetries: [Symmetry]) -> Bool {
+  are_sound(board, symmetries.map(symmetry => Shuffle(symmetry)))
+}
+
+test "the symmetries that are found pass their check" (seed: Seed) {
+  puzzle = seed.puzzle()
+  expect pass_their_check(puzzle.board, find(puzzle)[1..])
+  expect pass_their_check(puzzle.board, find(Puzzle { ..puzzle, start: 0, finish: 0 })[1..])
+}
+
+test "the check refuses a set that lacks one, or one that bends a line" {
+  board = each(english(), triangle(6))
+  mirrors = find(Puzzle { board, start: 0, finish: 0 })[1..]
+  expect pass_their_check(board, mirrors)
+  for missing in 0..mirrors.size {
+    expect not pass_their_check(board, mirrors[..missing] + mirrors[missing + 1..])
+  }
+
+  expect not pass_their_check(board, [[1, 0]])
+}

@@ -1,0 +1,159 @@
+part of symmetry
+
+proof fn image_is_undone(first: Shuffle, second: Shuffle, pegs: Holes) {
+  require undoes(second, first)
+  claim second.image(first.image(pegs)) == pegs
+
+  same_holes(second.image(first.image(pegs)), pegs)
+}
+
+proof fn image_of_image(both: Shuffle, first: Shuffle, second: Shuffle, pegs: Holes) {
+  require is_product(both, first, second)
+  claim second.image(first.image(pegs)) == both.image(pegs)
+
+  same_holes(second.image(first.image(pegs)), both.image(pegs))
+}
+
+spec fn inverse_of(board: Board, mirrors: [Shuffle], mirror: Shuffle) -> Shuffle {
+  require is_group(board, mirrors), mirrors.has(mirror)
+  claim mirrors.has(result) and undoes(result, mirror) and undoes(mirror, result)
+
+  mirrors.first_where(other => undoes(other, mirror) and undoes(mirror, other)) else mirror
+}
+
+proof fn image_has_no_less(board: Board, mirrors: [Shuffle], mirror: Shuffle, pegs: Holes) {
+  require is_group(board, mirrors), mirrors.has(mirror)
+  claim least_image(mirrors, pegs) <= least_image(mirrors, mirror.image(pegs))
+
+  prove every second in mirrors {
+    least_image(mirrors, pegs) <= second.image(mirror.image(pegs))
+  } by {
+    if undoes(second, mirror) {
+      image_is_undone(mirror, second, pegs)
+    } else if mirrors.first_where(both => is_product(both, mirror, second)) is some(both) {
+      image_of_image(both, mirror, second, pegs)
+    }
+  }
+}
+
+proof fn images_share_their_least(board: Board, mirrors: [Shuffle], mirror: Shuffle, pegs: Holes) {
+  require is_group(board, mirrors), mirrors.has(mirror)
+  claim least_image(mirrors, mirror.image(pegs)) == least_image(mirrors, pegs)
+
+  inverse = inverse_of(board, mirrors, mirror)
+  image_has_no_less(board, mirrors, mirror, pegs)
+  image_has_no_less(board, mirrors, inverse, mirror.image(pegs))
+  image_is_undone(mirror, inverse, pegs)
+}
+
+proof fn image_of_a_jump(
+  mirror: Shuffle,
+  inverse: Shuffle,
+  jump: Jump,
+  before: Holes,
+  after: Holes,
+) {
+  require undoes(inverse, mirror), undoes(mirror, inverse), is_made(jump, before, after)
+  claim is_made(source_of(inverse, jump), mirror.image(before), mirror.image(after))
+
+  turned = source_of(inverse, jump)
+  prove every hole: Hole {
+    has(turned.play(mirror.image(before)), hole) == has(mirror.image(after), hole)
+  } by {
+    jump_changes_three_holes(mirror.image(before), turned, hole)
+    jump_changes_three_holes(before, jump, mirror.sources[hole])
+  }
+
+  same_holes(turned.play(mirror.image(before)), mirror.image(after))
+}
+
+proof fn image_of_a_move(
+  board: Board,
+  mirrors: [Shuffle],
+  mirror: Shuffle,
+  before: Holes,
+  after: Holes,
+) {
+  require is_group(board, mirrors), mirrors.has(mirror), is_move(board, before, after)
+  claim is_move(board, mirror.image(before), mirror.image(after))
+
+  inverse = inverse_of(board, mirrors, mirror)
+  if board.jumps.first_where(jump => is_made(jump, before, after)) is some(jump) {
+    prove board.jumps.has(source_of(inverse, jump))
+    image_of_a_jump(mirror, inverse, jump, before, after)
+  }
+}
+
+proof fn image_of_a_game(
+  board: Board,
+  mirrors: [Shuffle],
+  mirror: Shuffle,
+  start: Holes,
+  finish: Holes,
+) {
+  require is_group(board, mirrors), mirrors.has(mirror)
+  claim every path: List<Holes> {
+    if joins(board, path, start, finish) {
+      can_reach(board, mirror.image(start), mirror.image(finish))
+    }
+  } by {
+    turned = path.map(pegs => mirror.image(pegs))
+    prove every step in 1..path.size { is_move(board, turned[step - 1], turned[step]) } by {
+      image_of_a_move(board, mirrors, mirror, path[step - 1], path[step])
+    }
+
+    prove joins(board, turned, mirror.image(start), mirror.image(finish))
+  }
+}
+
+// A canonical position can make an image of any step that the original can. So a search that only
+// keeps canonical positions can follow every game.
+pub proof fn least_image_keeps_steps(
+  board: Board,
+  mirrors: [Shuffle],
+  direction: Direction,
+  here: Holes,
+  next: Holes,
+) {
+  require is_group(board, mirrors), is_step(board, direction, here, next)
+  claim any image: Holes {
+    is_step(board, direction, least_image(mirrors, here), image)
+      and least_image(mirrors, image) == least_image(mirrors, next)
+  }
+
+  if mirrors.first_where(mirror => mirror.image(here) == least_image(mirrors, here))
+      is some(mirror) {
+    if direction is :forward {
+      image_of_a_move(board, mirrors, mirror, here, next)
+    } else {
+      image_of_a_move(board, mirrors, mirror, next, here)
+    }
+
+    images_share_their_least(board, mirrors, mirror, next)
+    prove is_step(board, direction, least_image(mirrors, here), mirror.image(next))
+  }
+}
+
+// A canonical position is no further from an end of the puzzle than the original is.
+pub proof fn least_image_keeps_games(board: Board, mirrors: [Shuffle], end: Holes, pegs: Holes) {
+  require is_group(board, mirrors), all_keep(mirrors, end)
+  claim if can_reach(board, pegs, end) { can_reach(board, least_image(mirrors, pegs), end) }
+  claim if can_reach(board, end, pegs) { can_reach(board, end, least_image(mirrors, pegs)) }
+
+  if mirrors.first_where(mirror => mirror.image(pegs) == least_image(mirrors, pegs))
+      is some(mirror) {
+    image_of_a_game(board, mirrors, mirror, pegs, end)
+    image_of_a_game(board, mirrors, mirror, end, pegs)
+  }
+}
+
+pub proof fn least_image_has_a_peg(board: Board, mirrors: [Shuffle], pegs: Holes) {
+  require is_group(board, mirrors), pegs != 0
+  claim least_image(mirrors, pegs) != 0
+
+  prove every mirror in mirrors { mirror.image(pegs) != 0 } by {
+    inverse = inverse_of(board, mirrors, mirror)
+    image_is_undone(mirror, inverse, pegs)
+    same_holes(inverse.image(0), 0)
+  }
+}
