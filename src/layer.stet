@@ -8,14 +8,14 @@ import parallel
 import sorted/numbers
 import ./board { Holes }
 import ./mover { Direction, Mover }
-import ./position_set { Full, PositionSet, shard_count, shard_of }
+import ./position_set { Full, PositionSet, Shards, empty_shards, shard_count, shard_of }
 
 const worker_count = 16
 const chunk_size = 1024
 pub const position_bytes = 8
 
 // `growth` is how many positions this layer had, when it was made, for each in the one before.
-pub type Layer { shards: List<List<Holes>>, growth: F64 }
+pub type Layer { shards: Shards, growth: F64 }
 
 pub type OutOfMemory {}
 
@@ -24,8 +24,6 @@ pub fn Layer.of(pegs: Holes) -> Layer {
   shards[shard_of(pegs)].push(pegs)
   Layer { shards, growth: 8.0 }
 }
-
-fn empty_shards() -> List<List<Holes>> { List.filled(shard_count, []) }
 
 pub fn Layer.size(self) -> Int { @shards.sum(shard => shard.size) }
 
@@ -89,7 +87,7 @@ pub fn Layer.next(self, mover: Mover, direction: Direction, room: Size) -> Layer
   }
 }
 
-fn Layer.expand(self, mover: Mover, direction: Direction, slots: Size) -> List<List<Holes>> {
+fn Layer.expand(self, mover: Mover, direction: Direction, slots: Size) -> Shards {
   var chunks = List<[Holes]>()
   for shard in @shards {
     for chunk in shard.chunks(chunk_size) { chunks.push(chunk) }
@@ -119,9 +117,7 @@ simd fn post_jumps(
   positions: [Holes],
 ) {
   for edit results in outbox { results.clear() }
-  for pegs in positions {
-    mover.each_canonical_next(pegs, direction, next => outbox[shard_of(next)].push(next))
-  }
+  for pegs in positions { mover.post_next(pegs, direction, edit outbox) }
 }
 
 // Returns a position that's in both layers, if there is one. It sorts this one in place, so that it

@@ -35,8 +35,9 @@ test "the quick canonical positions are the slow ones" (pegs: u64, direction: Di
   for board in [english(), triangle(10)] {
     mover = Mover(board, symmetry.find(Puzzle { board, start: 0, finish: 0 }))
     position = (pegs *% 0x9e37_79b9_7f4a_7c15) & all_holes(board)
-    var quick = List<Holes>()
-    mover.each_canonical_next(position, direction, next => quick.push(next))
+    var outbox = position_set.empty_shards()
+    mover.post_next(position, direction, edit outbox)
+    quick = outbox.flat_map(shard => copy shard)
     slow = next_positions(mover, position, direction).map(next => mover.canonical(next))
     expect quick.sorted() == slow.sorted()
   }

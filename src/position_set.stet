@@ -18,6 +18,17 @@ inline fn hash(pegs: Holes) -> u64 { (pegs ^ (pegs >> 29)) *% 0xd6e8_feb8_6659_f
 // The hash's top bits choose a shard, and the rest choose a slot in that shard's set.
 pub inline fn shard_of(pegs: Holes) -> Int { Int(hash(pegs) >> (64 - shard_bits)) }
 
+// Positions, in a list for each shard.
+pub type Shards = List<List<Holes>>
+
+pub fn empty_shards() -> Shards { List.filled(shard_count, []) }
+
+pub inline fn post(edit shards: [List<Holes>], pegs: Holes) {
+  claim holds(shards, pegs) and keeps_all(old shards, shards)
+
+  shards[shard_of(pegs)].push(pegs)
+}
+
 // Some slots stay vacant, so that every probe ends soon.
 pub fn PositionSet.new(slot_count: Size) -> PositionSet {
   PositionSet { slots: List.filled(slot_count, vacant), room: slot_count * 7 / 8 }
@@ -73,4 +84,14 @@ pub inline fn keep_where(edit positions: List<Holes>, test: fn(Holes) -> Bool) {
 
   positions.truncate(kept)
   positions.shrink_to_fit()
+}
+
+pub spec fn holds(shards: [List<Holes>], pegs: Holes) -> Bool {
+  shard_of(pegs) < shards.size and shards[shard_of(pegs)].has(pegs)
+}
+
+pub spec fn keeps_all(before: [List<Holes>], after: [List<Holes>]) -> Bool {
+  every pegs: Holes {
+    if holds(before, pegs) { holds(after, pegs) }
+  }
 }
