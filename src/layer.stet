@@ -7,19 +7,24 @@
 import parallel
 import sorted/numbers
 import ./board { Holes }
+import ./game { is_step }
 import ./mover { Direction, Mover }
-import ./position_set { Full, PositionSet, Shards, empty_shards, shard_count, shard_of }
+import ./position_set { PositionSet, Shards, empty_shards, holds, shard_count, shard_of }
+import ./symmetry { least_image }
 
 const worker_count = 16
 const chunk_size = 1024
 pub const position_bytes = 8
 
 // `growth` is how many positions this layer had, when it was made, for each in the one before.
-pub type Layer { shards: Shards, growth: F64 }
+pub type Layer { pub readonly shards: Shards, growth: F64 }
 
 pub type OutOfMemory {}
+type Full {}
 
 pub fn Layer.of(pegs: Holes) -> Layer {
+  claim holds(result.shards, pegs)
+
   var shards = empty_shards()
   shards[shard_of(pegs)].push(pegs)
   Layer { shards, growth: 8.0 }
@@ -70,6 +75,8 @@ simd fn cheapest_of(positions: [Holes], count: Size, cost: fn(Holes) -> Int) -> 
 // Returns every position that's one jump further on, or fails if they don't fit in `room` bytes.
 // It never returns just some of them.
 pub fn Layer.next(self, mover: Mover, direction: Direction, room: Size) -> Layer {
+  claim if succeeds { are_all_next(mover, direction, @shards, result.shards) }
+
   most_slots = room / position_bytes / shard_count
 
   // Growth seldom speeds up, so twice the last rate leaves the sets about half empty.
@@ -88,26 +95,62 @@ pub fn Layer.next(self, mover: Mover, direction: Direction, room: Size) -> Layer
 }
 
 fn Layer.expand(self, mover: Mover, direction: Direction, slots: Size) -> Shards {
-  var chunks = List<[Holes]>()
-  for shard in @shards {
-    for chunk in shard.chunks(chunk_size) { chunks.push(chunk) }
-  }
+  claim if succeeds { are_all_next(mover, direction, @shards, result) }
 
+  chunks = chunks_of(@shards)
   var sets = parallel.filled_by(shard_count, _ => PositionSet(slots))
   var outboxes = List.filled(worker_count, empty_shards())
-  for batch in chunks.chunks(worker_count) {
-    outboxes[..batch.size].parallel_each((worker, edit outbox) => {
-      post_jumps(edit outbox, mover, direction, batch[worker])
-    })
+  for first in 0..chunks.size by worker_count {
+    invariant sets.size == shard_count
+    invariant every index in 0..min(first, chunks.size) {
+      are_collected(mover, direction, chunks[index], sets)
+    }
 
-    sets.parallel_each((shard, edit set) => {
-      for outbox in outboxes[..batch.size] { set.add_all(outbox[shard]) }
-    })
+    batch = chunks[first..min(first + worker_count, chunks.size)]
+    post_batch(edit outboxes[..batch.size], mover, direction, batch)
+    collect(edit sets, outboxes[..batch.size])
   }
 
-  var shards = empty_shards()
-  parallel.each_index(shard_count, shard => { shards[shard] = sets[shard].take_positions() })
-  shards
+  take_shards(edit sets)
+}
+
+inline fn chunks_of(shards: Shards) -> List<[Holes]> {
+  claim every pegs: Holes {
+    if holds(shards, pegs) {
+      any chunk in result { chunk.has(pegs) }
+    }
+  }
+
+  var chunks = List<[Holes]>()
+  for done, shard in shards {
+    invariant every earlier in shards[..done] { are_in(chunks, earlier) }
+
+    for first in 0..shard.size by chunk_size {
+      invariant every earlier in shards[..done] { are_in(chunks, earlier) }
+      invariant are_in(chunks, shard[..min(first, shard.size)])
+
+      chunks.push(shard[first..min(first + chunk_size, shard.size)])
+    }
+  }
+
+  chunks
+}
+
+// Each worker has a chunk and an outbox.
+inline fn post_batch(
+  edit outboxes: [Shards],
+  mover: Mover,
+  direction: Direction,
+  batch: [[Holes]],
+) {
+  require outboxes.size == batch.size
+  claim every worker, chunk in batch {
+    every pegs in chunk { mover.has_all_next(outboxes[worker], pegs, direction) }
+  }
+
+  outboxes.parallel_each((worker, edit outbox) => {
+    post_jumps(edit outbox, mover, direction, batch[worker])
+  })
 }
 
 simd fn post_jumps(
@@ -116,16 +159,63 @@ simd fn post_jumps(
   direction: Direction,
   positions: [Holes],
 ) {
+  claim every pegs in positions { mover.has_all_next(outbox, pegs, direction) }
+
   for edit results in outbox { results.clear() }
-  for pegs in positions { mover.post_next(pegs, direction, edit outbox) }
+  for done, pegs in positions {
+    invariant every earlier in positions[..done] { mover.has_all_next(outbox, earlier, direction) }
+
+    mover.post_next(pegs, direction, edit outbox)
+  }
+}
+
+// Each shard's set takes its own positions from every outbox.
+inline fn collect(edit sets: [PositionSet], outboxes: [Shards]) {
+  claim if succeeds {
+    every shard in 0..sets.size {
+      has_collected(sets[shard], (old sets)[shard], outboxes, shard)
+    }
+  }
+
+  sets.parallel_each((shard, edit set) => collect_shard(edit set, outboxes, shard))
+  if sets.any(set => set.has_overflowed()) { fail Full {} }
+}
+
+inline fn collect_shard(edit set: PositionSet, outboxes: [Shards], shard: Int) {
+  claim set.has_overflowed() or has_collected(set, old set, outboxes, shard)
+
+  for done, outbox in outboxes {
+    invariant set.has_overflowed() or has_collected(set, old set, outboxes[..done], shard)
+
+    set.add_all(outbox[shard])
+  }
+}
+
+inline fn take_shards(edit sets: [PositionSet]) -> Shards {
+  require sets.size == shard_count
+  claim every pegs: Holes {
+    if (old sets)[shard_of(pegs)].has(pegs) { holds(result, pegs) }
+  }
+
+  var shards = empty_shards()
+  parallel.each_index(shard_count, shard => { shards[shard] = sets[shard].take_positions() })
+  shards
 }
 
 // Returns a position that's in both layers, if there is one. It sorts this one in place, so that it
 // needs no more memory.
 pub fn Layer.meet(edit self, other: Layer) -> Holes? {
-  @shards.parallel_each((_, edit shard) => numbers.sort_u64s(edit shard))
+  claim every pegs: Holes {
+    if holds(old @shards, pegs) and holds(other.shards, pegs) { result is not none }
+  }
+
+  sort_shards(edit @shards)
   common =
     parallel.filled_by(shard_count, index => first_common(@shards[index], other.shards[index]))
+  prove every pegs: Holes {
+    if holds(old @shards, pegs) and holds(other.shards, pegs) { common[shard_of(pegs)] is not none }
+  }
+
   for found in common {
     if found is not none { return found }
   }
@@ -133,7 +223,17 @@ pub fn Layer.meet(edit self, other: Layer) -> Holes? {
   none
 }
 
+inline fn sort_shards(edit shards: [List<Holes>]) {
+  claim every index, shard in shards {
+    shard.is_sorted() and is_permutation(shard, (old shards)[index])
+  }
+
+  shards.parallel_each((_, edit shard) => numbers.sort_u64s(edit shard))
+}
+
 fn first_common(sorted: [Holes], others: [Holes]) -> Holes? {
+  claim if sorted.is_sorted() and (any pegs in others { sorted.has(pegs) }) { result is not none }
+
   for pegs in others {
     if sorted.get(sorted.partition_point(each => each < pegs)) == pegs { return pegs }
   }
@@ -156,4 +256,58 @@ pub fn retrace(layers: [Layer], mover: Mover, direction: Direction, last: Holes)
   }
 
   path
+}
+
+// Whether `after` has every position that's one jump on from `before`, in its canonical form. A set
+// can't hold the position with no pegs, but no jump leads there.
+pub spec fn are_all_next(
+  mover: Mover,
+  direction: Direction,
+  before: Shards,
+  after: Shards,
+) -> Bool {
+  every pegs: Holes {
+    every next: Holes {
+      least = least_image(mover.mirrors, next)
+      if holds(before, pegs) and is_step(mover.board, direction, pegs, next) and least != 0 {
+        holds(after, least)
+      }
+    }
+  }
+}
+
+spec fn are_in(chunks: [[Holes]], positions: [Holes]) -> Bool {
+  every pegs in positions {
+    any chunk in chunks { chunk.has(pegs) }
+  }
+}
+
+spec fn are_collected(
+  mover: Mover,
+  direction: Direction,
+  chunk: [Holes],
+  sets: [PositionSet],
+) -> Bool {
+  sets.size == shard_count and every pegs in chunk {
+    every next: Holes {
+      least = least_image(mover.mirrors, next)
+      if is_step(mover.board, direction, pegs, next) and least != 0 {
+        sets[shard_of(least)].has(least)
+      }
+    }
+  }
+}
+
+spec fn has_collected(
+  set: PositionSet,
+  before: PositionSet,
+  outboxes: [Shards],
+  shard: Int,
+) -> Bool {
+  every pegs: Holes {
+    is_posted = pegs != 0
+      and shard_of(pegs) == shard
+      and any outbox in outboxes { holds(outbox, pegs) }
+    if before.has(pegs) or is_posted { set.has(pegs) }
+  }
 }

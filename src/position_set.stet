@@ -9,9 +9,8 @@ const vacant: Holes = 0
 
 const prefetch_distance = 16
 
+// Once `room` is negative, the set has dropped a position.
 pub type PositionSet { slots: List<Holes>, room: Int }
-
-pub type Full {}
 
 inline fn hash(pegs: Holes) -> u64 { (pegs ^ (pegs >> 29)) *% 0xd6e8_feb8_6659_fd93 }
 
@@ -39,15 +38,39 @@ inline fn home_slot(slots: [Holes], pegs: Holes) -> Int {
 }
 
 pub fn PositionSet.add_all(edit self, positions: [Holes]) {
+  // A set that can't take them all says so, from then on.
+  claim if (old self).has_overflowed() { @has_overflowed() }
+  claim if not @has_overflowed() {
+    every pegs: Holes {
+      if (old self).has(pegs) or (pegs != vacant and positions.has(pegs)) { @has(pegs) }
+    }
+  }
+
   @room = insert_all(edit @slots, @room, positions)
 }
 
-// Returns the room that's left.
+pub fn PositionSet.has_overflowed(self) -> Bool { @room < 0 }
+
+// Returns the room that's left, which is negative if there wasn't enough.
 fn insert_all(edit slots: [Holes], room: Int, positions: [Holes]) -> Int {
-  if slots.is_empty() and not positions.is_empty() { fail Full {} }
+  claim result <= max(room, -1)
+  claim if result >= 0 {
+    every pegs: Holes {
+      if pegs != vacant and ((old slots).has(pegs) or positions.has(pegs)) { slots.has(pegs) }
+    }
+  }
+
+  if slots.is_empty() and not positions.is_empty() { return -1 }
   for pegs in positions.first_items(prefetch_distance) { slots.prefetch(home_slot(slots, pegs)) }
   var room_left = room
   for index, pegs in positions {
+    invariant room_left <= room
+    invariant every kept: Holes {
+      if kept != vacant and ((old slots).has(kept) or positions[..index].has(kept)) {
+        slots.has(kept)
+      }
+    }
+
     if positions.get(index + prefetch_distance) is some(later) {
       slots.prefetch(home_slot(slots, later))
     }
@@ -58,7 +81,7 @@ fn insert_all(edit slots: [Holes], room: Int, positions: [Holes]) -> Int {
     }
 
     room_left -= Int(slots[slot] == vacant)
-    if room_left < 0 { fail Full {} }
+    if room_left < 0 { return room_left }
     slots[slot] = pegs
   }
 
@@ -67,6 +90,10 @@ fn insert_all(edit slots: [Holes], room: Int, positions: [Holes]) -> Int {
 
 // Packs the positions into the set's own memory.
 pub fn PositionSet.take_positions(edit self) -> List<Holes> {
+  claim every pegs: Holes {
+    if (old self).has(pegs) { result.has(pegs) }
+  }
+
   var positions = replace(edit @slots, [])
   @room = 0
   keep_where(edit positions, pegs => pegs != vacant)
@@ -75,8 +102,17 @@ pub fn PositionSet.take_positions(edit self) -> List<Holes> {
 
 // Like `retain`, but with no branch to mispredict. It also frees the spare memory.
 pub inline fn keep_where(edit positions: List<Holes>, test: fn(Holes) -> Bool) {
+  claim every pegs in old positions {
+    if test(pegs) { positions.has(pegs) }
+  }
+
   var kept = 0
   for index in 0..positions.size {
+    invariant 0 <= kept <= index and positions[index..] == (old positions)[index..]
+    invariant every seen in (old positions)[..index] {
+      if test(seen) { positions[..kept].has(seen) }
+    }
+
     pegs = positions[index]
     positions[kept] = pegs
     kept += Int(test(pegs))
@@ -85,6 +121,8 @@ pub inline fn keep_where(edit positions: List<Holes>, test: fn(Holes) -> Bool) {
   positions.truncate(kept)
   positions.shrink_to_fit()
 }
+
+pub spec fn PositionSet.has(self, pegs: Holes) -> Bool { pegs != vacant and @slots.has(pegs) }
 
 pub spec fn holds(shards: [List<Holes>], pegs: Holes) -> Bool {
   shard_of(pegs) < shards.size and shards[shard_of(pegs)].has(pegs)
