@@ -50,6 +50,11 @@ pub proof fn game_has_steps(board: Board, path: [Holes], direction: Direction, d
   )
 }
 
+pub proof fn step_leaves_a_peg(board: Board, direction: Direction, here: Holes, next: Holes) {
+  require is_step(board, direction, here, next)
+  claim next != 0
+}
+
 pub proof fn jump_flips_its_holes(jump: Jump, before: Holes, after: Holes) {
   require is_made(jump, before, after)
   claim after == before ^ jump.holes() and before == after ^ jump.holes()

@@ -30,7 +30,13 @@ pub fn Layer.of(pegs: Holes) -> Layer {
   Layer { shards, growth: 8.0 }
 }
 
-pub fn Layer.size(self) -> Int { @shards.sum(shard => shard.size) }
+pub fn Layer.size(self) -> Int {
+  claim every pegs: Holes {
+    if holds(@shards, pegs) { result > 0 }
+  }
+
+  @shards.sum(shard => shard.size)
+}
 
 pub fn Layer.bytes(self) -> Int { @size() * position_bytes }
 

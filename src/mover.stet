@@ -9,7 +9,7 @@ import ./board { Board, Grid, Hole, Holes, Jump, Place, Puzzle, has, max_holes, 
 import ./game { is_made, is_step, jump_flips_its_holes }
 import ./position_set { holds, keeps_all, post }
 import ./shuffle { Shuffle, same_holes }
-import ./symmetry { Symmetry, are_sound, is_group, least_image, max_symmetries }
+import ./symmetry { Symmetry, all_keep, are_sound, is_group, least_image, max_symmetries }
 import ./terrain { each_bit }
 
 // Going backward takes jumps back.
@@ -123,6 +123,13 @@ pub fn Mover.canonical(self, pegs: Holes) -> Holes {
   least
 }
 
+// Whether every symmetry leaves the position as it is.
+pub fn Mover.keeps(self, pegs: Holes) -> Bool {
+  claim result == all_keep(@mirrors, pegs)
+
+  @mirrors.all(mirror => mirror.apply(pegs) == pegs)
+}
+
 // Calls `visit` with each position that's one jump away.
 pub fn Mover.each_next(self, pegs: Holes, direction: Direction, visit: fn(Holes)) {
   for axis in @axes {
@@ -219,4 +226,8 @@ pub spec fn Mover.has_all_next(
   every next: Holes {
     if is_step(@board, direction, pegs, next) { holds(shards, least_image(@mirrors, next)) }
   }
+}
+
+pub spec fn Mover.is_for(self, puzzle: Puzzle) -> Bool {
+  @board == puzzle.board and all_keep(@mirrors, puzzle.start) and all_keep(@mirrors, puzzle.finish)
 }

@@ -6,9 +6,12 @@
 import ./beam
 import ./board { Board, Holes, Jump, Puzzle }
 import ./front { Front }
+import ./game { impossible_without_a_game, length_is_known, position_at, solves }
 import ./layer { OutOfMemory }
 import ./mover { Mover }
-import ./symmetry
+import ./obstacle { is_impossible }
+import ./position_set { holds }
+import ./symmetry { least_image }
 
 pub type Outcome = solved(List<Jump>) | exhausted(positions: Int) | out_of_memory
 
@@ -26,18 +29,28 @@ type Search {
 
 // Keeps at most `memory` bytes of positions.
 pub fn run(puzzle: Puzzle, memory: Size) -> Outcome {
+  claim if result is :exhausted(_) { is_impossible(puzzle) }
+
   // Once any layer has failed to fit, the puzzle isn't called impossible.
   claim if result is :exhausted(_) { Front.advance never failed }
+  claim if result is :out_of_memory { Front.advance failed _ }
+
+  mover = Mover(puzzle.board, symmetry.find(puzzle))
+  if not mover.keeps(puzzle.start) or not mover.keeps(puzzle.finish) {
+    panic("a symmetry changes the puzzle")
+  }
 
   var search = Search {
     puzzle,
-    mover: Mover(puzzle.board, symmetry.find(puzzle)),
+    mover,
     memory,
     forward: Front(puzzle, :forward),
     backward: Front(puzzle, :backward),
   }
 
   while search.gap() > 0 and not search.has_died_out() {
+    invariant search.puzzle == puzzle and search.has_lost_nothing()
+
     if search.beam_width_due() is some(width) and search.try_beams(width) is some(jumps) {
       return :solved(jumps)
     }
@@ -47,6 +60,8 @@ pub fn run(puzzle: Puzzle, memory: Size) -> Outcome {
     }
   }
 
+  proof fronts_share_a_position(search)
+  proof impossible_without_a_game(puzzle)
   middle = search.forward.meet(search.backward) else return :exhausted(search.size())
   :solved(search.solution_through([middle]))
 }
@@ -64,6 +79,9 @@ fn Search.room(self) -> Size { max(@memory - @forward.bytes() - @backward.bytes(
 
 // The front with the smaller edge is the cheaper one to advance.
 fn Search.advance(edit self) {
+  proved require @has_lost_nothing(), @gap() > 0
+  claim if succeeds { @puzzle == old @puzzle and @has_lost_nothing() }
+
   room = @room()
   edit front = if @forward.edge.size() <= @backward.edge.size() { @forward } else { @backward }
   front.advance(@mover, room)
@@ -103,4 +121,36 @@ fn jumps_along(board: Board, path: [Holes]) -> List<Jump> {
       jump => jump.is_open(path[step]) and jump.play(path[step]) == path[step + 1]
     ) else panic("no jump joins two positions of a solution")
   })
+}
+
+// Both fronts have every solution, and they haven't passed each other.
+spec fn Search.has_lost_nothing(self) -> Bool {
+  @forward.direction is :forward
+    and @backward.direction is :backward
+    and @forward.has_every_solution(@puzzle, @mover)
+    and @backward.has_every_solution(@puzzle, @mover)
+    and @forward.depth() + @backward.depth()
+      <= max(@puzzle.start.count_ones() - @puzzle.finish.count_ones(), 0)
+}
+
+proof fn fronts_share_a_position(search: Search) {
+  require search.has_lost_nothing(), search.gap() <= 0 or search.has_died_out()
+  claim every path: List<Holes> {
+    if solves(path, search.puzzle) {
+      any pegs: Holes {
+        holds(search.forward.edge.shards, pegs) and holds(search.backward.edge.shards, pegs)
+      }
+    }
+  } by {
+    length_is_known(search.puzzle.board, path)
+    mirrors = search.mover.mirrors
+    prove holds(
+      search.forward.edge.shards,
+      least_image(mirrors, position_at(path, :forward, search.forward.depth())),
+    )
+    prove holds(
+      search.backward.edge.shards,
+      least_image(mirrors, position_at(path, :backward, search.backward.depth())),
+    )
+  }
 }

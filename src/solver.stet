@@ -17,7 +17,9 @@ pub type Verdict =
 pub fn decide(puzzle: Puzzle, memory: Size, to_spare: fn() -> Size) -> Verdict {
   claim if result is :solved(jumps) { leads(puzzle.board, puzzle.start, jumps, puzzle.finish) }
 
-  claim if result is :blocked(_) { is_impossible(puzzle) }
+  // A puzzle that can be solved is never called impossible, however little memory there is.
+  claim if result is :blocked(_) | :exhausted(_) { is_impossible(puzzle) }
+
   claim if result is :blocked(:pagoda(weights)) {
     never_gains(puzzle.board, weights)
       and total(weights, puzzle.start) < total(weights, puzzle.finish)
@@ -28,7 +30,8 @@ pub fn decide(puzzle: Puzzle, memory: Size, to_spare: fn() -> Size) -> Verdict {
       and (total(weights, puzzle.start) - total(weights, puzzle.finish)) % 2 != 0
   }
 
-  claim if result is :exhausted(_) { is_impossible(puzzle) or search.run returned :exhausted(_) }
+  // The puzzle is undecided exactly if the full search ran out of memory.
+  claim (result is :undecided) == search.run returned :out_of_memory
 
   if find_simple_obstacle(puzzle) is some(found) { return blocked(puzzle, found) }
 
