@@ -1,8 +1,9 @@
 // Short proofs that a puzzle is impossible. Other modules propose them, and this one decides
 // whether they hold.
 import ./board {
-  Board, Holes, Jump, Puzzle, has, is_straight, leads, max_holes, total, total_after_jump,
+  Board, Holes, Jump, Puzzle, has, is_legal, is_straight, leads, max_holes, total, total_after_jump,
 }
+import ./game { is_made, move_removes_one_peg }
 
 // A number for each hole.
 pub type Weights = List<Int>
@@ -34,11 +35,14 @@ pub fn is_pagoda(board: Board, weights: [Int]) -> Bool {
   weights.size == board.size() and board.jumps.all(jump => gain(weights, jump) <= 0)
 }
 
-// Whether every jump on the board changes the total by an even number.
+// Whether every jump on the board changes the total by an even number. A class is printed by
+// marking its holes, so each weight has to be 0 or 1.
 fn is_parity_class(board: Board, weights: [Int]) -> Bool {
-  claim result == (weights.size == board.size() and keeps_parity(board, weights))
+  claim result == (are_marks(board, weights) and keeps_parity(board, weights))
 
-  weights.size == board.size() and board.jumps.all(jump => gain(weights, jump) % 2 == 0)
+  weights.size == board.size()
+    and weights.all(weight => weight is 0 | 1)
+    and board.jumps.all(jump => gain(weights, jump) % 2 == 0)
 }
 
 fn gain(weights: [Int], jump: Jump) -> Int {
@@ -47,19 +51,19 @@ fn gain(weights: [Int], jump: Jump) -> Int {
 
 pub fn Obstacle.blocks(self, puzzle: Puzzle) -> Bool {
   claim if result { is_impossible(puzzle) }
+  claim result == @is_true_of(puzzle)
 
   Puzzle { board, start, finish } = puzzle
   if start == finish { return false }
   match self {
     :too_few_pegs => {
-      ones = List.filled(board.size(), 1)
       prove every jumps: List<Jump> {
-        if leads(board, start, jumps, finish) { total(ones, finish) < total(ones, start) }
+        if leads(board, start, jumps, finish) { finish.count_ones() < start.count_ones() }
       } by {
-        each_jump_costs_a_peg(board, ones, start, jumps, finish)
+        each_jump_costs_a_peg(board, start, jumps, finish)
       }
 
-      weigh(ones, start) <= weigh(ones, finish)
+      start.count_ones() <= finish.count_ones()
     }
     :no_first_jump => not board.jumps.any(jump => jump.is_open(start))
     :no_last_jump => {
@@ -106,6 +110,36 @@ pub spec fn is_impossible(puzzle: Puzzle) -> Bool {
   every jumps: List<Jump> { not leads(puzzle.board, puzzle.start, jumps, puzzle.finish) }
 }
 
+// Whether the reason that's printed for the obstacle is true.
+pub spec fn Obstacle.is_true_of(self, puzzle: Puzzle) -> Bool {
+  Puzzle { board, start, finish } = puzzle
+  start != finish and match self {
+    :too_few_pegs => start.count_ones() <= finish.count_ones()
+    :no_first_jump => every jump: Jump { not is_legal(board, start, jump) }
+    :no_last_jump => every jump: Jump {
+      not (is_straight(board.grid, board.places, jump) and may_have_been_last(jump, finish))
+    }
+    :parity(weights) => are_marks(board, weights)
+      and touches_two_or_none(board, weights)
+      and (total(weights, start) - total(weights, finish)) % 2 != 0
+    :pagoda(weights) => weights.size == board.size()
+      and never_gains(board, weights)
+      and total(weights, start) < total(weights, finish)
+  }
+}
+
+spec fn are_marks(board: Board, weights: [Int]) -> Bool {
+  weights.size == board.size() and every weight in weights { weight == 0 or weight == 1 }
+}
+
+spec fn touches_two_or_none(board: Board, marks: [Int]) -> Bool {
+  every jump: Jump {
+    if is_straight(board.grid, board.places, jump) {
+      marks[jump.from] + marks[jump.over] + marks[jump.to] is 0 | 2
+    }
+  }
+}
+
 pub spec fn never_gains(board: Board, weights: [Int]) -> Bool {
   every jump: Jump {
     if is_straight(board.grid, board.places, jump) {
@@ -122,21 +156,15 @@ pub spec fn keeps_parity(board: Board, weights: [Int]) -> Bool {
   }
 }
 
-proof fn each_jump_costs_a_peg(
-  board: Board,
-  ones: [Int],
-  pegs: Holes,
-  jumps: [Jump],
-  finish: Holes,
-) {
-  require ones.size == board.size(), every one in ones { one == 1 }
+proof fn each_jump_costs_a_peg(board: Board, pegs: Holes, jumps: [Jump], finish: Holes) {
   claim if leads(board, pegs, jumps, finish) {
-    total(ones, finish) == total(ones, pegs) - jumps.size
+    finish.count_ones() == pegs.count_ones() - jumps.size
   }
 
   if jumps.size > 0 and leads(board, pegs, jumps, finish) {
-    total_after_jump(board, ones, pegs, jumps[0])
-    each_jump_costs_a_peg(board, ones, jumps[0].play(pegs), jumps[1..], finish)
+    prove board.jumps.has(jumps[0]) and is_made(jumps[0], pegs, jumps[0].play(pegs))
+    move_removes_one_peg(board, pegs, jumps[0].play(pegs))
+    each_jump_costs_a_peg(board, jumps[0].play(pegs), jumps[1..], finish)
   }
 }
 

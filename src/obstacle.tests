@@ -19,6 +19,11 @@ test "a parity class has to hold for every jump, and tell the start from the fin
   expect not Obstacle.parity([0, 1, 1, 0]).blocks(row("o o . .", ". . o ."))
 }
 
+// It would be printed as the class with only hole 4, which a jump touches once.
+test "a parity class can only have weights that can be marked" {
+  expect not Obstacle.parity([3, -1, 0, 1]).blocks(row("o o . .", ". . . o"))
+}
+
 test "a weighting has to hold for every jump, and favor the finish" {
   puzzle = row("o o . . .", ". . . . o")
   expect Obstacle.pagoda([0, 1, 1, 1, 2]).blocks(puzzle)

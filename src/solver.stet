@@ -1,6 +1,6 @@
 // Decides a puzzle. Whatever finds a solution or a proof, it's checked here before it's given out.
-import ./board { Jump, Puzzle, leads, total }
-import ./obstacle { Obstacle, is_impossible, keeps_parity, never_gains }
+import ./board { Jump, Puzzle, leads }
+import ./obstacle { Obstacle, is_impossible }
 import ./pagoda
 import ./parity
 import ./search
@@ -20,15 +20,8 @@ pub fn decide(puzzle: Puzzle, memory: Size, to_spare: fn() -> Size) -> Verdict {
   // A puzzle that can be solved is never called impossible, however little memory there is.
   claim if result is :blocked(_) | :exhausted(_) { is_impossible(puzzle) }
 
-  claim if result is :blocked(:pagoda(weights)) {
-    never_gains(puzzle.board, weights)
-      and total(weights, puzzle.start) < total(weights, puzzle.finish)
-  }
-
-  claim if result is :blocked(:parity(weights)) {
-    keeps_parity(puzzle.board, weights)
-      and (total(weights, puzzle.start) - total(weights, puzzle.finish)) % 2 != 0
-  }
+  // The reason that's given is true, and not just the verdict.
+  claim if result is :blocked(found) { found.is_true_of(puzzle) }
 
   // The puzzle is undecided exactly if the full search ran out of memory.
   claim (result is :undecided) == search.run returned :out_of_memory
