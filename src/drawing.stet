@@ -1,5 +1,7 @@
 // Reads a puzzle's file, and draws boards in the same layout.
-import ./board { Board, Grid, Hole, Holes, Place, Puzzle, max_holes, only }
+part proofs/drawing
+
+import ./board { Board, Grid, Hole, Holes, Place, Puzzle, has, max_holes, only }
 
 pub table Problem | message: Literal {
   no_grid         | "expected \"square\" or \"triangular\""
@@ -22,14 +24,12 @@ data Line { number: Int, text: Str }
 data Mark { place: Place, has_peg: Bool }
 
 pub fn parse(file: Str) -> Puzzle {
-  var lines = List<Line>()
-  for index, line in file.trim_prefix("\u{feff}").lines() {
-    (text, comment) = line.cut('#')
-
-    // A blank line is a row without holes, but a line that only has a comment isn't a row.
-    if comment is none or not text.is_blank() { lines.push(Line { number: index + 1, text }) }
+  // The puzzle is the one that was drawn.
+  claim if succeeds {
+    is_drawn_in(lines_of(file), result) and is_tidy(result.board.grid, result.board.places)
   }
 
+  lines = lines_of(file)
   last_line = lines.last()?.number else 1
   grid_at = next_filled(lines, 0) else fail Error { line: last_line, problem: :no_grid }
   grid = Grid.from_name(lines[grid_at].text.trim())
@@ -48,18 +48,68 @@ pub fn parse(file: Str) -> Puzzle {
     fail Error { line: lines[finish_at].number, problem: :different_holes }
   }
 
-  Puzzle { board: Board(grid, places), start: pegs_of(start), finish: pegs_of(finish) }
+  puzzle = Puzzle { board: Board(grid, places), start: pegs_of(start), finish: pegs_of(finish) }
+  proof marks_show_pegs(lines[start_at + 1..finish_at], start, puzzle.board.places, puzzle.start)
+  proof marks_show_pegs(lines[finish_at + 1..], finish, puzzle.board.places, puzzle.finish)
+  prove has_sections(lines, grid_at, start_at, finish_at, puzzle)
+  puzzle
+}
+
+// Leaves out the comments. A blank line is a row without holes, but a line that only has a comment
+// isn't a row.
+fn lines_of(file: Str) -> List<Line> {
+  spec all = file.trim_prefix("\u{feff}").lines()
+  claim result.map(line => line.text)
+    == all.filter(line => is_row(line)).map(line => line.cut('#').0)
+
+  var lines = List<Line>()
+  for index, line in file.trim_prefix("\u{feff}").lines() {
+    (text, comment) = line.cut('#')
+    if comment is none or not text.is_blank() { lines.push(Line { number: index + 1, text }) }
+  }
+
+  lines
 }
 
 fn next_filled(lines: [Line], from: Size) -> Int? {
+  claim if result is some(at) {
+    from <= at < lines.size and are_blank(lines[from..at]) and not lines[at].text.is_blank()
+  }
+
   from + try lines[from..].find_where(line => not line.text.is_blank())
 }
 
 // Places are measured from the drawing's top left, so two drawings may be indented differently.
 fn read_marks(grid: Grid, heading_line: Int, rows: [Line]) -> List<Mark> {
+  claim if succeeds { is_tidy(grid, result.map(mark => mark.place)) }
+  claim if succeeds {
+    any corner: Place { are_marks_of(rows, corner, result) }
+  }
+
+  marks = find_marks(grid, rows)
+  left = marks.map(mark => mark.place.column).min()
+    else fail Error { line: heading_line, problem: :no_holes }
+  top = marks[0].place.row
+  moved = marks.map(mark => Mark {
+    ..mark,
+    place: Place { row: mark.place.row - top, column: mark.place.column - left },
+  })
+
+  prove are_marks_of(rows, Place { row: top, column: left }, moved)
+  moved
+}
+
+fn find_marks(grid: Grid, rows: [Line]) -> List<Mark> {
+  claim if succeeds { are_marks_of(rows, Place { row: 0, column: 0 }, result) }
+  claim if succeeds { is_tidy(grid, result.map(mark => mark.place)) }
+
   var marks = List<Mark>()
   for row, line in rows {
+    invariant are_marks_before(grid, rows, row, 0, marks)
+
     for column, symbol in line.text.bytes {
+      invariant are_marks_before(grid, rows, row, column, marks)
+
       if symbol == ' ' { continue }
       mark = Mark { place: Place { row, column }, has_peg: symbol == 'o' }
       if symbol is not 'o' | '.' { fail Error { line: line.number, problem: :unknown_symbol } }
@@ -69,13 +119,6 @@ fn read_marks(grid: Grid, heading_line: Int, rows: [Line]) -> List<Mark> {
 
       marks.push(mark)
     }
-  }
-
-  left = marks.map(mark => mark.place.column).min()
-    else fail Error { line: heading_line, problem: :no_holes }
-  top = marks[0].place.row
-  for edit mark in marks {
-    mark.place = Place { row: mark.place.row - top, column: mark.place.column - left }
   }
 
   marks
@@ -93,6 +136,10 @@ fn problem_with(grid: Grid, earlier: [Mark], place: Place) -> Problem? {
 }
 
 fn pegs_of(marks: [Mark]) -> Holes {
+  claim every hole: Hole {
+    has(result, hole) == (hole < marks.size and marks[hole].has_peg)
+  }
+
   var pegs: Holes = 0
   for hole, mark in marks {
     if mark.has_peg { pegs |= only(hole) }
@@ -119,4 +166,78 @@ pub fn draw(board: Board, label: fn(Hole) -> Text) -> Text {
   }
 
   drawing + "\n"
+}
+
+// Whether the file has the grid's name, "start", a drawing, "finish" and another drawing, with
+// nothing else but blank lines, and those show this puzzle.
+spec fn is_drawn_in(lines: [Line], puzzle: Puzzle) -> Bool {
+  any grid_at in 0..lines.size {
+    any start_at in 0..lines.size {
+      any finish_at in 0..lines.size { has_sections(lines, grid_at, start_at, finish_at, puzzle) }
+    }
+  }
+}
+
+spec fn has_sections(
+  lines: [Line],
+  grid_at: Int,
+  start_at: Int,
+  finish_at: Int,
+  puzzle: Puzzle,
+) -> Bool {
+  0 <= grid_at < start_at < finish_at < lines.size
+    and are_blank(lines[..grid_at])
+    and lines[grid_at].text.trim()
+      == (if puzzle.board.grid is :square { "square" } else { "triangular" })
+    and are_blank(lines[grid_at + 1..start_at])
+    and lines[start_at].text.trim() == "start"
+    and shows(lines[start_at + 1..finish_at], puzzle.board.places, puzzle.start)
+    and lines[finish_at].text.trim() == "finish"
+    and shows(lines[finish_at + 1..], puzzle.board.places, puzzle.finish)
+}
+
+spec fn is_row(line: Str) -> Bool {
+  not line.has('#') or any n in utf8_chars(line.cut('#').0) { not is_blank_char(n) }
+}
+
+spec fn are_blank(lines: [Line]) -> Bool {
+  every line in lines { line.text.is_blank() }
+}
+
+// Whether the rows, measured from some corner, have an o for each peg, a period for each empty
+// hole, and only spaces elsewhere.
+spec fn shows(rows: [Line], places: [Place], pegs: Holes) -> Bool {
+  (every hole: Hole { hole < places.size or not has(pegs, hole) }) and any corner: Place {
+    has_nothing_but(rows, corner, places) and every hole, place in places {
+      has_symbol(rows, corner, place, hole < max_holes and has(pegs, hole))
+    }
+  }
+}
+
+spec fn has_symbol(rows: [Line], corner: Place, place: Place, has_peg: Bool) -> Bool {
+  rows.get(corner.row + place.row) is some(line)
+    and line.text.bytes.get(corner.column + place.column) is some(symbol)
+    and symbol == if has_peg { 'o' } else { '.' }
+}
+
+spec fn has_nothing_but(rows: [Line], corner: Place, places: [Place]) -> Bool {
+  every row, line in rows {
+    every column, symbol in line.text.bytes {
+      symbol == ' ' or any place in places {
+        corner.row + place.row == row and corner.column + place.column == column
+      }
+    }
+  }
+}
+
+// Whether the holes are in reading order, with space between them, and all on one grid.
+pub spec fn is_tidy(grid: Grid, places: [Place]) -> Bool {
+  every hole in 1..places.size { may_follow(grid, places[hole - 1], places[hole]) }
+}
+
+spec fn may_follow(grid: Grid, previous: Place, place: Place) -> Bool {
+  down = place.row - previous.row
+  right = place.column - previous.column
+  (down > 0 or (down == 0 and right >= 2))
+    and (if grid is :square { right } else { down + right }) % 2 == 0
 }
