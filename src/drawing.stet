@@ -1,4 +1,4 @@
-// Reads a puzzle's file, and draws boards in the same layout.
+// Reads a puzzle's file.
 part proofs/drawing
 
 import ./board { Board, Grid, Hole, Holes, Place, Puzzle, has, max_holes, only }
@@ -146,26 +146,6 @@ fn pegs_of(marks: [Mark]) -> Holes {
   }
 
   pegs
-}
-
-// Draws the board with a label in each hole. The holes are spread out to fit the widest label.
-pub fn draw(board: Board, label: fn(Hole) -> Text) -> Text {
-  labels = List.filled_by(board.size(), hole => label(hole))
-  width = labels.map(text => text.size).max() else 0
-  half_step = width / 2 + 1
-  var drawing = "", row = 0, row_width = 0
-  for hole, place in board.places {
-    if place.row > row {
-      drawing.add("\n".repeat(place.row - row))
-      (row, row_width) = (place.row, 0)
-    }
-
-    right_edge = 2 + place.column * half_step + width
-    drawing.add(labels[hole].pad_start(right_edge - row_width))
-    row_width = right_edge
-  }
-
-  drawing + "\n"
 }
 
 // Whether the file has the grid's name, "start", a drawing, "finish" and another drawing, with

@@ -1,4 +1,4 @@
-import ./board { has }
+import ./picture { draw }
 
 const english: Str = embed "../puzzles/english.txt"
 const triangle: Str = embed "../puzzles/triangle.txt"
@@ -9,7 +9,7 @@ fn problem_in(file: Str) -> (Int, Problem)? {
 }
 
 fn draw_pegs(board: Board, pegs: Holes) -> Text {
-  draw(board, hole => if has(pegs, hole) { "o" } else { "." })
+  draw(board, List.filled_by(board.size(), hole => if has(pegs, hole) { "o" } else { "." }))
 }
 
 test "the English board" {
@@ -45,17 +45,6 @@ test "an unclear drawing is refused" {
 test "a board can have 64 holes in any shape, but not 65" {
   expect parse("square\nstart\n{"o ".repeat(64)}\nfinish\n{". ".repeat(64)}").start == ~u64(0)
   expect problem_in("square\nstart\n{"o\n".repeat(65)}finish\n.") == (67, :too_many_holes)
-}
-
-test "wide labels keep the board's shape" {
-  expect draw(parse(triangle).board, hole => "{hole + 1}")
-    == [
-      "           1\n",
-      "         2   3\n",
-      "       4   5   6\n",
-      "     7   8   9  10\n",
-      "  11  12  13  14  15\n",
-    ].join("")
 }
 
 test "what's drawn reads back the same" (grid: Grid, shape: u32, start: u32, finish: u32) {

@@ -1,13 +1,16 @@
 // Words a verdict, with all that a reader needs to check it.
 import ./board { Board, Jump, Puzzle }
-import ./drawing { draw }
+import ./drawing { is_tidy }
 import ./obstacle { Obstacle, weigh }
+import ./picture { draw }
 import ./solver { Verdict }
 
 // In megabytes.
 pub data Memory { requested: Int, allowed: Int }
 
 pub fn text(puzzle: Puzzle, verdict: Verdict, memory: Memory) -> Text {
+  proved require is_tidy(puzzle.board.grid, puzzle.board.places)
+
   match verdict {
     :solved(jumps) => solution(puzzle.board, jumps)
     :blocked(found) => impossibility(puzzle, found)
@@ -33,10 +36,12 @@ fn advice(memory: Memory) -> Str {
 }
 
 fn solution(board: Board, jumps: [Jump]) -> Text {
+  proved require is_tidy(board.grid, board.places)
+
   if jumps.is_empty() { return "Solved in 0 jumps: the start is the finish.\n" }
   var out =
     "Solved in {jumps.size.with_noun("jump", "jumps")}. The holes are numbered like this:\n\n"
-  out.add("{draw(board, hole => "{hole + 1}")}\n")
+  out.add("{draw(board, List.filled_by(board.size(), hole => "{hole + 1}"))}\n")
   for index, jump in jumps {
     count = "{index + 1}".pad_start(2)
     out.add("{count}. {jump.from + 1} over {jump.over + 1} to {jump.to + 1}\n")
@@ -46,6 +51,8 @@ fn solution(board: Board, jumps: [Jump]) -> Text {
 }
 
 fn impossibility(puzzle: Puzzle, found: Obstacle) -> Text {
+  proved require is_tidy(puzzle.board.grid, puzzle.board.places)
+
   Puzzle { board, start, finish } = puzzle
   checked = "This was checked for all {board.jumps.size} possible jumps."
   match found {
@@ -63,7 +70,7 @@ fn impossibility(puzzle: Puzzle, found: Obstacle) -> Text {
     :parity(weights) => """
       Impossible, by a parity class. Count the pegs in the holes marked x:
 
-      {draw(board, hole => if weights[hole] == 1 { "x" } else { "." })}
+      {draw(board, weights.map(weight => if weight == 1 { "x" } else { "." }))}
       Every jump touches two marked holes or none, so the count stays odd or stays even.
       {checked}
       The count is {weigh(weights, start)} at the start and {weigh(weights, finish)} at the finish.
@@ -72,7 +79,7 @@ fn impossibility(puzzle: Puzzle, found: Obstacle) -> Text {
     :pagoda(weights) => """
       Impossible, by a pagoda function. Add up these weights, for the holes that have pegs:
 
-      {draw(board, hole => "{weights[hole]}")}
+      {draw(board, weights.map(weight => "{weight}"))}
       The hole that a jump fills never outweighs the two that it empties, so the total can't rise.
       {checked}
       The total is {weigh(weights, start)} at the start and {weigh(weights, finish)} at the finish.
