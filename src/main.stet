@@ -3,10 +3,13 @@
 // Reads a peg-jumping puzzle, and prints its solution or the reason that it has none.
 import cli
 import io
+import ./board { Jump, leads }
 import ./drawing
 import ./memory { Megabytes }
+import ./obstacle { is_impossible }
 import ./report
 import ./solver { Verdict }
+import ./search
 
 const exit_trouble = 2
 
@@ -27,6 +30,28 @@ data Options {
 Options is cli.Cli { file as "FILE", memory as "-m --memory MB" }
 
 fn main() -> u8 {
+  // What's printed is the solver's verdict, on the puzzle in the file that was read.
+  claim before drawing.parse(text) {
+    last io.Reader.read_all returned file and text == file.utf8_lossy()
+  }
+
+  claim before solver.decide(puzzle) { last drawing.parse returned drawn and puzzle == drawn }
+  claim before io.write_stdout(output) {
+    last solver.decide(puzzle) returned verdict and report.states(output, puzzle, verdict)
+  }
+
+  claim io.write_stdout.calls.size <= 1
+  claim never uses Stdout except [io.write_stdout, cli.read, cli.report]
+
+  // The exit code is true too.
+  claim every drawing.parse returned puzzle {
+    (result != 0
+        or any jumps: List<Jump> { leads(puzzle.board, puzzle.start, jumps, puzzle.finish) })
+      and (result != 1 or is_impossible(puzzle))
+  }
+
+  claim if search.run returned :out_of_memory { result == 3 or result == exit_trouble }
+
   options = cli.read<Options>("pegjump") catch e { return cli.report(e) }
   file = io.reader_or_stdin(options.file?.path()).read_all() catch e {
     return io.report(exit_trouble, "pegjump: {e}")

@@ -1,8 +1,8 @@
 // Words a verdict, with all that a reader needs to check it.
-import ./board { Board, Jump, Puzzle }
+import ./board { Board, Jump, Puzzle, total }
 import ./drawing { is_tidy }
 import ./obstacle { Obstacle, weigh }
-import ./picture { draw }
+import ./picture { draw, is_picture }
 import ./solver { Verdict }
 
 // In megabytes.
@@ -10,6 +10,7 @@ pub data Memory { requested: Int, allowed: Int }
 
 pub fn text(puzzle: Puzzle, verdict: Verdict, memory: Memory) -> Text {
   proved require is_tidy(puzzle.board.grid, puzzle.board.places)
+  claim states(result, puzzle, verdict)
 
   match verdict {
     :solved(jumps) => solution(puzzle.board, jumps)
@@ -37,11 +38,19 @@ fn advice(memory: Memory) -> Str {
 
 fn solution(board: Board, jumps: [Jump]) -> Text {
   proved require is_tidy(board.grid, board.places)
+  claim states_solution(result, board, jumps)
 
   if jumps.is_empty() { return "Solved in 0 jumps: the start is the finish.\n" }
-  var out =
-    "Solved in {jumps.size.with_noun("jump", "jumps")}. The holes are numbered like this:\n\n"
-  out.add("{draw(board, List.filled_by(board.size(), hole => "{hole + 1}"))}\n")
+  key = draw(board, List.filled_by(board.size(), hole => "{hole + 1}"))
+  prove is_picture(key, board.places, numbers_for(board))
+  count = jumps.size.with_noun("jump", "jumps")
+  "Solved in {count}. The holes are numbered like this:\n\n{key}\n{list(jumps)}"
+}
+
+fn list(jumps: [Jump]) -> Text {
+  claim result == listing(jumps)
+
+  var out = ""
   for index, jump in jumps {
     count = "{index + 1}".pad_start(2)
     out.add("{count}. {jump.from + 1} over {jump.over + 1} to {jump.to + 1}\n")
@@ -52,6 +61,7 @@ fn solution(board: Board, jumps: [Jump]) -> Text {
 
 fn impossibility(puzzle: Puzzle, found: Obstacle) -> Text {
   proved require is_tidy(puzzle.board.grid, puzzle.board.places)
+  claim states_obstacle(result, puzzle, found)
 
   Puzzle { board, start, finish } = puzzle
   checked = "This was checked for all {board.jumps.size} possible jumps."
@@ -86,4 +96,62 @@ fn impossibility(puzzle: Puzzle, found: Obstacle) -> Text {
 
       """
   }
+}
+
+// Whether the text gives this verdict, with the very jumps or weights that were checked.
+pub spec fn states(text: [u8], puzzle: Puzzle, verdict: Verdict) -> Bool {
+  match verdict {
+    :solved(jumps) => states_solution(text, puzzle.board, jumps)
+    :blocked(found) => states_obstacle(text, puzzle, found)
+    :exhausted(_) => text.starts_with("Impossible, by a complete search")
+    :undecided => text.starts_with("Undecided: the search ran out of memory")
+  }
+}
+
+spec fn states_solution(text: [u8], board: Board, jumps: [Jump]) -> Bool {
+  text.starts_with("Solved in " + decimal_with_commas(jumps.size) + " jump")
+    and (jumps.is_empty() or any key: Text {
+      is_picture(key, board.places, numbers_for(board))
+        and text.ends_with("this:\n\n{key}\n" + listing(jumps))
+    })
+}
+
+spec fn numbers_for(board: Board) -> [[u8]] {
+  range_list(0, board.size()).map(hole => signed_decimal(hole + 1))
+}
+
+spec fn listing(jumps: [Jump]) -> [u8] {
+  last = jumps.last() else return []
+  listing(jumps[..jumps.size - 1])
+    + signed_decimal(jumps.size).pad_start(2, ' ')
+    + ". {last.from + 1} over {last.over + 1} to {last.to + 1}\n"
+}
+
+spec fn states_obstacle(text: [u8], puzzle: Puzzle, found: Obstacle) -> Bool {
+  Puzzle { board, start, finish } = puzzle
+  match found {
+    :too_few_pegs => text.starts_with("Impossible, by counting pegs")
+      and text.ends_with(
+        "start has {start.count_ones()} and the finish has {finish.count_ones()}.\n"
+      )
+    :no_first_jump => text.starts_with("Impossible: no jump can be made from the start")
+    :no_last_jump => text.starts_with("Impossible: no jump can end in the finish")
+    :parity(marks) => text.starts_with("Impossible, by a parity class")
+      and has_picture(text, board, marks.map(mark => if mark == 1 { "x" } else { "." }))
+      and ends_with_totals(text, puzzle, marks)
+    :pagoda(weights) => text.starts_with("Impossible, by a pagoda function")
+      and has_picture(text, board, weights.map(weight => signed_decimal(weight)))
+      and ends_with_totals(text, puzzle, weights)
+  }
+}
+
+spec fn has_picture(text: [u8], board: Board, labels: [[u8]]) -> Bool {
+  any picture: Text {
+    is_picture(picture, board.places, labels) and text.contains(":\n\n{picture}\n")
+  }
+}
+
+spec fn ends_with_totals(text: [u8], puzzle: Puzzle, weights: [Int]) -> Bool {
+  (before, after) = (total(weights, puzzle.start), total(weights, puzzle.finish))
+  text.ends_with(" is {before} at the start and {after} at the finish.\n")
 }
