@@ -1,4 +1,4 @@
-import ./picture { draw }
+import ./samples { file_of }
 
 const english: Str = embed "../puzzles/english.txt"
 const triangle: Str = embed "../puzzles/triangle.txt"
@@ -6,10 +6,6 @@ const triangle: Str = embed "../puzzles/triangle.txt"
 fn problem_in(file: Str) -> (Int, Problem)? {
   _ = parse(file) catch e { return (e.line, e.problem) }
   none
-}
-
-fn draw_pegs(board: Board, pegs: Holes) -> Text {
-  draw(board, List.filled_by(board.size(), hole => if has(pegs, hole) { "o" } else { "." }))
 }
 
 test "the English board" {
@@ -57,8 +53,7 @@ test "what's drawn reads back the same" (grid: Grid, shape: u32, start: u32, fin
 
   holes = only(places.size) - 1
   puzzle = Puzzle { board: Board(grid, places), start: start & holes, finish: finish & holes }
-  drawings = [puzzle.start, puzzle.finish].map(pegs => draw_pegs(puzzle.board, pegs))
-  expect parse("{grid}\nstart\n{drawings[0]}finish\n{drawings[1]}") == puzzle
+  expect parse(file_of(puzzle)) == puzzle
 }
 
 test "a damaged file is read or refused, without a panic" (position: u16, new_byte: u8?) {

@@ -1,5 +1,7 @@
 // These tests run the real main on a simulated machine.
 import server/scenarios { CommandResult, run_command }
+import ./samples
+import ./shortcut
 
 const short_row = "square\nstart\no o . .\nfinish\n. . . o\n"
 
@@ -121,5 +123,20 @@ test "running out of memory is undecided, and exits with 3" with scenarios {
       "No parity class or pagoda function rules the puzzle out.",
     ])
     expect run_command("--memory -1", input: solvable).exit_code == 2
+  })
+}
+
+// The 15-hole triangle is too small for wide scouts, so the shortcut leaves these undecided.
+test "the full search's answers are printed" with scenarios {
+  with_tool(() => {
+    for (vacancy, survivor, exit_code, opening) in [
+      (1, 1, 0, "Solved in 13 jumps."),
+      (1, 5, 1, "Impossible, by a complete search from both ends, through 930 positions."),
+    ] {
+      puzzle = samples.one_to_one(samples.triangle(5), vacancy, survivor)
+      expect shortcut.run(puzzle, 1 << 30) is none
+      ran = run_command("", input: samples.file_of(puzzle))
+      expect ran.exit_code == exit_code and ran.stdout.starts_with(opening)
+    }
   })
 }

@@ -23,3 +23,16 @@ test "a class that's found passes its check" (seed: Seed, finish: u16) {
   puzzle = Puzzle { ..seed.puzzle(), finish: finish & samples.all_holes(board) }
   if find(puzzle) is some(weights) { expect Obstacle.parity(weights).blocks(puzzle) }
 }
+
+// An answer from a search says that no class rules the puzzle out.
+test "if any set of holes would do, a class is found" (seed: Seed, finish: u16) {
+  board = seed.puzzle().board
+  puzzle = Puzzle { ..seed.puzzle(), finish: finish & samples.all_holes(board) }
+  lines = board.jumps.map(jump => jump.holes())
+  would_do = any class in 0..1 << board.size() {
+    (u64(class) & (puzzle.start ^ puzzle.finish)).count_ones() % 2 == 1
+      and lines.all(line => (u64(class) & line).count_ones() % 2 == 0)
+  }
+
+  expect (find(puzzle) is not none) == would_do
+}

@@ -2,11 +2,22 @@
 import ./board { Board, Grid, Hole, Holes, Place, Puzzle, has, only }
 import ./drawing
 import ./mover { Mover }
+import ./picture
 
 // Takes the rows of each drawing with slashes between them.
 pub fn drawn(grid: Grid, start: Str, finish: Str) -> Puzzle {
   file = "{grid}\nstart\n{start}\nfinish\n{finish}".replace("/", "\n")
   drawing.parse(file) catch e { panic("{e.problem}") }
+}
+
+pub fn file_of(puzzle: Puzzle) -> Text {
+  drawings = [puzzle.start, puzzle.finish].map(pegs => {
+    symbols: List<Text> =
+      List.filled_by(puzzle.board.size(), hole => if has(pegs, hole) { "o" } else { "." })
+    picture.draw(puzzle.board, symbols)
+  })
+
+  "{puzzle.board.grid}\nstart\n{drawings[0]}finish\n{drawings[1]}"
 }
 
 fn board_of(grid: Grid, rows: Str) -> Board { drawn(grid, rows, rows).board }

@@ -1,4 +1,4 @@
-import ./samples { Seed, plain_reachable }
+import ./samples { Seed, english, one_to_one, plain_reachable, rectangle, triangle }
 
 test "every verdict agrees with the plain model" (seed: Seed) {
   puzzle = seed.puzzle()
@@ -12,4 +12,29 @@ test "a puzzle that the shortcut misses is solved by the full search" {
   puzzle = Puzzle { ..seed.puzzle(), finish: 0b11_0010_1111_1001 }
   expect shortcut.run(puzzle, 1 << 30) is none
   expect decide(puzzle, 1 << 30, () => 1 << 30) is :solved(_)
+}
+
+// With no memory of its own, the shortcut leaves every puzzle to the full search.
+test "the full search's verdicts agree too, unless it runs out of memory" (
+  seed: Seed,
+  little: u16,
+) {
+  puzzle = seed.puzzle()
+  is_solvable = plain_reachable(puzzle.board, puzzle.start).has(puzzle.finish)
+  for memory in [Int(little), 1 << 30] {
+    match decide(puzzle, 0, () => memory) {
+      :solved(_) => expect is_solvable
+      :blocked(_) | :exhausted(_) => expect not is_solvable
+      :undecided => expect memory == little
+    }
+  }
+}
+
+test "the full search solves symmetric puzzles that are too large for the plain model" {
+  puzzle = each(
+    one_to_one(english(), 17, 17),
+    one_to_one(triangle(6), 1, 1),
+    one_to_one(rectangle(4, 6), 2, 2),
+  )
+  expect decide(puzzle, 0, () => 1 << 30) is :solved(_)
 }

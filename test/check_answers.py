@@ -149,8 +149,25 @@ def check_survey():
             assert kind.startswith("Solved" if is_solvable else "Impossible"), (vacancy, survivor)
 
 
+def check_full_search_starts():
+    """With no memory, a puzzle goes straight to the full search, whose checks have to pass."""
+    for grid, places in BOARDS + [board for board, *_ in SURVEY]:
+        # Making all of these jumps at once keeps the board's symmetries, where they don't overlap.
+        images = list(symmetries(grid, places))
+        for jump in all_jumps(grid, places):
+            copies = {tuple(image[hole] for hole in jump) for image in images}
+            holes = [hole for copy in copies for hole in copy]
+            if len(set(holes)) == len(holes):
+                landings = {to for _, _, to in copies}
+                assert check(grid, places, set(holes) - landings, landings, 0) == "Undecided"
+                break
+        else:
+            raise AssertionError(f"no symmetric puzzle on {draw(places, set())}")
+
+
 def main():
     check_survey()
+    check_full_search_starts()
     rng = random.Random(1)
     kinds = collections.Counter()
     for grid, places in BOARDS * int(sys.argv[1] if len(sys.argv) > 1 else 3):

@@ -58,6 +58,34 @@ expect_exit 1 env STET_MEMORY=64M "$PROGRAM" diamond.txt
 expect_text out "Impossible, by a complete search"
 expect_exit 3 env STET_MEMORY=16M "$PROGRAM" diamond.txt
 
+# Only the full search decides this one, with layers large enough to be pruned and shared out.
+cat > tight.txt <<'END'
+square
+
+start
+    o o o
+    o o o
+o o . o o o o
+o . o o o o o
+. o o o o o o
+    o o o
+    o o o
+
+finish
+    . . o
+    . . .
+. o o o o . o
+. . o o . . .
+o . o o o . .
+    . . .
+    . . o
+END
+for cores in 1 4; do
+  expect_exit 1 env STET_CORES=$cores "$PROGRAM" --memory 16 tight.txt
+  expect_text out "through 188,630 positions"
+  expect_exit 3 env STET_CORES=$cores "$PROGRAM" --memory 1 tight.txt
+done
+
 # A process with little memory still gives an answer. This puzzle needs over a gigabyte.
 cat > ragged.txt <<'END'
 square
