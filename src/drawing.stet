@@ -51,7 +51,6 @@ pub fn parse(file: Str) -> Puzzle {
   puzzle = Puzzle { board: Board(grid, places), start: pegs_of(start), finish: pegs_of(finish) }
   proof marks_show_pegs(lines[start_at + 1..finish_at], start, puzzle.board.places, puzzle.start)
   proof marks_show_pegs(lines[finish_at + 1..], finish, puzzle.board.places, puzzle.finish)
-  prove has_sections(lines, grid_at, start_at, finish_at, puzzle)
   puzzle
 }
 
@@ -105,8 +104,6 @@ fn find_marks(grid: Grid, rows: [Line]) -> List<Mark> {
 
   var marks = List<Mark>()
   for row, line in rows {
-    invariant are_marks_before(grid, rows, row, 0, marks)
-
     for column, symbol in line.text.bytes {
       invariant are_marks_before(grid, rows, row, column, marks)
 

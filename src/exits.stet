@@ -25,8 +25,6 @@ pub fn rules(board: Board, start: Holes, finish: Holes) -> List<Rule> {
   var found = List<Rule>()
   touches = board.jumps.map(jump => jump.holes())
   for line, along in board.jumps {
-    invariant every rule in found { rule.holds_between(board, start, finish) }
-
     if along.from > along.to or (start ^ finish) & touches[line] == 0 { continue }
     add_rules(edit found, board, touches, touches[line], start, finish)
   }

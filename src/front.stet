@@ -1,9 +1,7 @@
 // A front is every position that's within some number of jumps of one end of a puzzle, apart
 // from those that a pagoda function rules out.
 import ./board { Holes, Puzzle }
-import ./game {
-  game_has_steps, length_is_known, part_is_a_game, position_at, solves, step_leaves_a_peg,
-}
+import ./game { game_has_steps, length_is_known, part_is_a_game, position_at, solves }
 import ./layer { Layer, are_all_next }
 import ./mover { Direction, Mover }
 import ./position_set { holds }
@@ -104,7 +102,6 @@ proof fn solution_goes_on(front: Front, next: Layer, puzzle: Puzzle, mover: Move
 
   here = position_at(path, front.direction, front.depth())
   game_has_steps(puzzle.board, path, front.direction, front.depth())
-  step_leaves_a_peg(puzzle.board, front.direction, here, pegs)
   least_image_has_a_peg(puzzle.board, mover.mirrors, pegs)
   least_image_keeps_steps(puzzle.board, mover.mirrors, front.direction, here, pegs)
   length_is_known(puzzle.board, path)
@@ -114,6 +111,5 @@ proof fn solution_goes_on(front: Front, next: Layer, puzzle: Puzzle, mover: Move
     part_is_a_game(puzzle.board, path, 0, path.size - 1 - front.depth())
   }
 
-  prove is_alive(puzzle.board, front.direction, goal, pegs)
   least_image_keeps_games(puzzle.board, mover.mirrors, goal, pegs)
 }

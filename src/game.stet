@@ -50,24 +50,13 @@ pub proof fn game_has_steps(board: Board, path: [Holes], direction: Direction, d
   )
 }
 
-pub proof fn step_leaves_a_peg(board: Board, direction: Direction, here: Holes, next: Holes) {
-  require is_step(board, direction, here, next)
-  claim next != 0
-}
-
 pub proof fn jump_flips_its_holes(jump: Jump, before: Holes, after: Holes) {
   require is_made(jump, before, after)
   claim after == before ^ jump.holes() and before == after ^ jump.holes()
   claim jump.is_open(~after)
 
   (from, over, to) = (only(jump.from), only(jump.over), only(jump.to))
-  has_is_a_mask(before, jump.from)
-  has_is_a_mask(before, jump.over)
-  has_is_a_mask(before, jump.to)
   masks_flip(before, from, over, to)
-  has_is_a_mask(~after, jump.from)
-  has_is_a_mask(~after, jump.over)
-  has_is_a_mask(~after, jump.to)
 }
 
 pub proof fn has_is_a_mask(pegs: Holes, hole: Hole) {
@@ -84,9 +73,7 @@ proof fn masks_flip(pegs: Holes, from: Holes, over: Holes, to: Holes) {
 }
 
 proof fn one_more_peg(pegs: Holes, hole: Hole) {
-  claim if not has(pegs, hole) { (pegs | only(hole)).count_ones() == pegs.count_ones() + 1 } by {
-    cases hole
-  }
+  claim if not has(pegs, hole) { (pegs | only(hole)).count_ones() == pegs.count_ones() + 1 }
 }
 
 pub proof fn move_removes_one_peg(board: Board, before: Holes, after: Holes) {
@@ -113,7 +100,6 @@ pub proof fn length_is_known(board: Board, path: [Holes]) {
   claim path.size - 1 == path[0].count_ones() - path[path.size - 1].count_ones()
 
   if path.size > 1 {
-    part_is_a_game(board, path, 1, path.size)
     move_removes_one_peg(board, path[0], path[1])
     length_is_known(board, path[1..])
   }
@@ -131,7 +117,6 @@ proof fn solution_is_a_game(board: Board, pegs: Holes, jumps: [Jump], finish: Ho
 
   if jumps.size > 0 {
     prove board.jumps.has(jumps[0]) and is_made(jumps[0], pegs, jumps[0].play(pegs))
-    prove is_move(board, pegs, jumps[0].play(pegs))
     solution_is_a_game(board, jumps[0].play(pegs), jumps[1..], finish)
   }
 }

@@ -107,7 +107,6 @@ fn Layer.expand(self, mover: Mover, direction: Direction, slots: Size) -> Shards
   var sets = parallel.filled_by(shard_count, _ => PositionSet(slots))
   var outboxes = List.filled(worker_count, empty_shards())
   for first in 0..chunks.size by worker_count {
-    invariant sets.size == shard_count
     invariant every index in 0..min(first, chunks.size) {
       are_collected(mover, direction, chunks[index], sets)
     }
@@ -132,9 +131,6 @@ inline fn chunks_of(shards: Shards) -> List<[Holes]> {
     invariant every earlier in shards[..done] { are_in(chunks, earlier) }
 
     for first in 0..shard.size by chunk_size {
-      invariant every earlier in shards[..done] { are_in(chunks, earlier) }
-      invariant are_in(chunks, shard[..min(first, shard.size)])
-
       chunks.push(shard[first..min(first + chunk_size, shard.size)])
     }
   }
@@ -190,11 +186,7 @@ inline fn collect(edit sets: [PositionSet], outboxes: [Shards]) {
 inline fn collect_shard(edit set: PositionSet, outboxes: [Shards], shard: Int) {
   claim set.has_overflowed() or has_collected(set, old set, outboxes, shard)
 
-  for done, outbox in outboxes {
-    invariant set.has_overflowed() or has_collected(set, old set, outboxes[..done], shard)
-
-    set.add_all(outbox[shard])
-  }
+  for outbox in outboxes { set.add_all(outbox[shard]) }
 }
 
 inline fn take_shards(edit sets: [PositionSet]) -> Shards {
@@ -218,10 +210,6 @@ pub fn Layer.meet(edit self, other: Layer) -> Holes? {
   sort_shards(edit @shards)
   common =
     parallel.filled_by(shard_count, index => first_common(@shards[index], other.shards[index]))
-  prove every pegs: Holes {
-    if holds(old @shards, pegs) and holds(other.shards, pegs) { common[shard_of(pegs)] is not none }
-  }
-
   for found in common {
     if found is not none { return found }
   }

@@ -61,7 +61,6 @@ fn sums_by_hole(board: Board) -> List<List<Term>> {
 
   var sums = List.filled(board.size(), List<Term>())
   for index, jump in board.jumps {
-    invariant sums.size == board.size()
     invariant every hole in 0..board.size() {
       every other in 0..board.jumps.size {
         factor_of(sums[hole], other)
@@ -136,16 +135,7 @@ fn Ledger.weights_by_jump(self, weights: [Int]) -> List<Int> {
   }
 
   var by_jump = List.filled(@jump_count, 0)
-  for index, terms in @sums {
-    invariant by_jump.size == @jump_count
-    invariant every counts: List<Int> {
-      if counts.size == @jump_count {
-        dot(by_jump, counts) == dot(weights[..index], totals(@sums, counts))
-      }
-    }
-
-    add_terms(edit by_jump, terms, weights[index])
-  }
+  for index, terms in @sums { add_terms(edit by_jump, terms, weights[index]) }
 
   by_jump
 }
@@ -155,11 +145,7 @@ inline fn add_terms(edit by_jump: [Int], terms: [Term], weight: Int) {
     dot(by_jump, counts) == dot(old by_jump, counts) + weight * total(terms, counts)
   }
 
-  for done, term in terms {
-    invariant every counts: List<Int> {
-      dot(by_jump, counts) == dot(old by_jump, counts) + weight * total(terms[..done], counts)
-    }
-
+  for term in terms {
     spec before = by_jump
     by_jump[term.jump] += weight * term.factor
     prove every counts: List<Int> {
@@ -177,10 +163,6 @@ fn weighted_total(weights: [Int], ranges: [Range]) -> Range {
 
   var low = 0, high = 0
   for index, weight in weights {
-    invariant every values: List<Int> {
-      if are_within(values, ranges) { low <= dot(weights[..index], values) <= high }
-    }
-
     (one, other) = (weight * ranges[index].low, weight * ranges[index].high)
     low += min(one, other)
     high += max(one, other)

@@ -81,8 +81,6 @@ fn Axis.new(board: Board, mirrors: [Shuffle], down: Int, right: Int) -> Axis {
   order = axis_order(board, down, right)
   var line_starts: u64 = 0, lines = [images_of(mirrors, 0); 64]
   for bit in 0..order.size - 2 {
-    invariant every line in lines { are_images(mirrors, line) }
-
     jump = Jump { from: order[bit], over: order[bit + 1], to: order[bit + 2] }
     if track_of[jump.from] == track_of[jump.to] and board.jumps.has(jump) {
       line_starts |= only(bit)
@@ -144,12 +142,7 @@ pub inline fn Mover.post_next(self, pegs: Holes, direction: Direction, edit outb
   claim keeps_all(old outbox, outbox) and @has_all_next(outbox, pegs, direction)
 
   images = images_of(@mirrors, pegs)
-  for done, axis in @axes {
-    invariant keeps_all(old outbox, outbox)
-    invariant every earlier in @axes[..done] {
-      has_lines(outbox, @mirrors, earlier, pegs, earlier.open_lines(pegs, direction))
-    }
-
+  for axis in @axes {
     post_lines(edit outbox, @mirrors, axis, images, axis.open_lines(pegs, direction))
   }
 
@@ -168,7 +161,6 @@ inline fn post_lines(
 
   var left = open
   while left != 0 {
-    invariant keeps_all(old outbox, outbox)
     invariant every bit: Hole {
       if has(open, bit) and not has(left, bit) {
         holds(outbox, least_image(mirrors, images[0] ^ axis.lines[bit][0]))

@@ -37,10 +37,6 @@ pub fn find(puzzle: Puzzle) -> Openings {
   } by {
     length_is_known(puzzle.board, path)
     part_is_a_game(puzzle.board, path, firsts.depth, path.size - lasts.depth)
-    start = position_at(path, :forward, firsts.depth)
-    finish = position_at(path, :backward, lasts.depth)
-    prove can_reach(puzzle.board, start, finish)
-    prove ends_at(firsts.lines, start) and ends_at(lasts.lines, finish)
   }
 
   Openings { middles, positions: firsts.positions + lasts.positions }
@@ -58,23 +54,7 @@ fn follow(puzzle: Puzzle, direction: Direction, gap: Int) -> End {
   var lines: List<Line> = [Line { pegs: direction.opposite().goal(puzzle), jumps: [] }]
   var depth: Size = 0, positions = 1
   while depth < gap and not lines.is_empty() {
-    invariant depth <= max(gap, 0)
-    invariant every path: List<Holes> {
-      if solves(path, puzzle) and gap < path.size {
-        ends_at(lines, position_at(path, direction, depth))
-      }
-    }
-
     longer = extend(puzzle.board, lines, direction) else break
-    prove every path: List<Holes> {
-      if solves(path, puzzle) and gap < path.size {
-        ends_at(longer, position_at(path, direction, depth + 1))
-      }
-    } by {
-      game_has_steps(puzzle.board, path, direction, depth)
-      prove ends_at(lines, position_at(path, direction, depth))
-    }
-
     lines = longer
     positions += lines.size
     depth += 1

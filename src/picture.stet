@@ -28,18 +28,8 @@ fn rows_of(board: Board, labels: [Text], scale: Scale) -> List<Text> {
   var rows = List<Text>()
   for hole, place in board.places {
     invariant show_labels(rows, board.places, labels, scale, hole)
-    invariant if hole == 0 {
-      rows.is_empty()
-    } else {
-      rows.size == board.places[hole - 1].row + 1
-        and rows[rows.size - 1].size == scale.end(board.places[hole - 1])
-    }
 
     end = scale.margin + scale.step * place.column
-    prove if hole > 0 and place.row == board.places[hole - 1].row {
-      end >= scale.end(board.places[hole - 1]) + 2 * scale.step
-    }
-
     rows.grow_to(place.row + 1, "")
     add_label(edit rows[place.row], labels[hole], end)
   }

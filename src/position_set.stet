@@ -64,13 +64,6 @@ fn insert_all(edit slots: [Holes], room: Int, positions: [Holes]) -> Int {
   for pegs in positions.first_items(prefetch_distance) { slots.prefetch(home_slot(slots, pegs)) }
   var room_left = room
   for index, pegs in positions {
-    invariant room_left <= room
-    invariant every kept: Holes {
-      if kept != vacant and ((old slots).has(kept) or positions[..index].has(kept)) {
-        slots.has(kept)
-      }
-    }
-
     if positions.get(index + prefetch_distance) is some(later) {
       slots.prefetch(home_slot(slots, later))
     }

@@ -49,6 +49,7 @@ pub fn run(puzzle: Puzzle, memory: Size) -> Outcome {
   }
 
   while search.gap() > 0 and not search.has_died_out() {
+    // Beams leave the fronts alone, and a front that doesn't fit ends the loop.
     invariant search.puzzle == puzzle and search.has_lost_nothing()
 
     if search.beam_width_due() is some(width) and search.try_beams(width) is some(jumps) {
@@ -143,14 +144,5 @@ proof fn fronts_share_a_position(search: Search) {
     }
   } by {
     length_is_known(search.puzzle.board, path)
-    mirrors = search.mover.mirrors
-    prove holds(
-      search.forward.edge.shards,
-      least_image(mirrors, position_at(path, :forward, search.forward.depth())),
-    )
-    prove holds(
-      search.backward.edge.shards,
-      least_image(mirrors, position_at(path, :backward, search.backward.depth())),
-    )
   }
 }

@@ -53,6 +53,7 @@ pub fn run(puzzle: Puzzle, memory: Size) -> Outcome? {
   var shortcut = Shortcut { puzzle, terrain: Terrain(puzzle.board), widest }
   var width = first_width, direction = Direction.forward, rng = random.new(0)
   while width <= widest {
+    // Only the census can say "impossible", and the scouts don't touch it.
     invariant shortcut.puzzle == puzzle and shortcut.has_lost_nothing()
 
     narrowest = F64(width).pow(starting_power).round().to_int_clamped(1, width)
@@ -87,8 +88,6 @@ fn Shortcut.spend_credit(edit self) -> Outcome? {
   }
 
   loop {
-    invariant @has_lost_nothing()
-
     edit census = @census else return none
     match census.advance(board, edit @credit) {
       :nothing_yet => return none

@@ -29,15 +29,6 @@ inline fn add_target(edit entries: [Holes; 256], bit: Hole, target: Hole) {
   }
 
   for value in 0..256 {
-    invariant every each in 0..256 {
-      entries[each]
-        == if each < value and has(u64(each), bit) {
-          (old entries)[each] | only(target)
-        } else {
-          (old entries)[each]
-        }
-    }
-
     if has(u64(value), bit) { entries[value] |= only(target) }
   }
 }
@@ -51,17 +42,9 @@ pub inline fn Shuffle.apply(self, pegs: Holes) -> Holes {
       has(shuffled, hole) == (@sources[hole] / 8 < byte and has(pegs, @sources[hole]))
     }
 
-    prove every hole: Hole {
-      has(@by_byte[byte][u8.wrap(pegs >> (8 * byte))], hole)
-        == (@sources[hole] / 8 == byte and has(pegs, @sources[hole]))
-    } by {
-      bit_of_a_byte(pegs, @sources[hole])
-    }
-
     shuffled |= @by_byte[byte][u8.wrap(pegs >> (8 * byte))]
   }
 
-  proof same_holes(shuffled, @image(pegs))
   shuffled
 }
 
@@ -96,16 +79,7 @@ spec fn has_targets(by_byte: [[Holes; 256]; 8], sources: [Hole; max_holes], coun
   }
 }
 
-pub proof fn bit_of_a_byte(pegs: Holes, hole: Hole) {
-  claim has(u64(u8.wrap(pegs >> (8 * (hole / 8)))), hole % 8) == has(pegs, hole) by bits
-}
-
 pub proof fn same_holes(a: Holes, b: Holes) {
   require every hole: Hole { has(a, hole) == has(b, hole) }
   claim a == b
-
-  if a != b {
-    hole = (a ^ b).trailing_zeros()
-    prove hole < max_holes and has(a, hole) != has(b, hole)
-  }
 }

@@ -82,11 +82,7 @@ inline fn is_admitted(rows: [Row], pegs: Holes) -> Bool {
     sums = add_rows(sums, rows[256 * byte + u8.wrap(pegs >> (8 * byte))])
   }
 
-  for lane in 0..lanes {
-    invariant if can_spare(rows, pegs) { signs >= 0 }
-
-    signs |= sums[lane]
-  }
+  for lane in 0..lanes { signs |= sums[lane] }
 
   signs >= 0
 }
@@ -167,11 +163,6 @@ fn fill_lane(edit rows: [Row], lane: Size, weights: [Int], direction: Direction,
   }
 
   for index in 0..rows.size {
-    invariant has_shares(rows, lane, weights, direction, goal, index)
-    invariant every at, row in rows {
-      every other in 0..lanes { other == lane or row[other] == (old rows)[at][other] }
-    }
-
     rows[index][lane] =
       i16(spare(weights, direction, goal, with_byte(goal, index / 256, u8(index % 256))))
   }

@@ -135,7 +135,6 @@ fn Inquiry.next_case(edit self) -> Progress {
   }
 
   while @splits.pop() is some(split) {
-    invariant @middle == old @middle
     invariant every counts: List<Int> {
       if (old self).allows_later(counts) { @allows_later(counts) }
     }
@@ -172,10 +171,6 @@ fn Inquiry.add_broken_rules(edit self, counts: [F64]) -> Bool {
 
   var breaches = @rules.map(rule => rule.breach(counts))
   for added in 0..rules_at_once {
-    invariant every tally: List<Int> {
-      if (old self).allows(tally) { @allows(tally) }
-    }
-
     worst = breaches.find_max_by(breach => breach) else return added > 0
     if breaches.swap_remove(worst) < least_breach { return added > 0 }
     Rule { terms, least } = @rules.swap_remove(worst)

@@ -42,8 +42,6 @@ proof fn move_on_a_line(jump: Jump, before: Holes, after: Holes, line: Holes, en
   claim if touched != 0 and (after ^ end) & line == 0 { may_be_last(jump, line, end) }
 
   jump_flips_its_holes(jump, before, after)
-  has_is_a_mask(before, jump.from)
-  has_is_a_mask(before, jump.over)
   has_is_a_mask(before, jump.to)
   masks_on_a_line(before, only(jump.from), only(jump.over), only(jump.to), line, end)
 }
@@ -106,8 +104,6 @@ proof fn first_is_not_last(
   require has_firsts(board, terms, line, start), has_lasts(board, terms, line, finish)
   require (path[0] ^ start) & line == 0, (start ^ finish) & line != 0, path[path.size - 1] == finish
   claim total(terms, counts_in(board, path)) >= 2
-
-  prove path.size > 1
 
   total_by_moves(board, terms, path)
   jump = board.jumps[first_jump(board, path)]

@@ -46,7 +46,6 @@ pub proof fn total_by_moves(board: Board, terms: [Term], path: [Holes]) {
   }
 
   if path.size > 1 {
-    part_is_a_game(board, path, 1, path.size)
     total_after_one_more(terms, counts_in(board, path[1..]), first_jump(board, path))
   }
 }

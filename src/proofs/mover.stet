@@ -43,19 +43,10 @@ proof fn image_of_a_flip(mirror: Shuffle, pegs: Holes, line: Holes) {
   same_holes(mirror.image(pegs ^ line), mirror.image(pegs) ^ mirror.image(line))
 }
 
-proof fn three_bits(row: u64, middles: u64, starts: u64, bit: Hole) {
-  require bit < max_holes - 2
-  claim has((middles >> 1) & (row ^ (row >> 2)) & starts, bit)
-    == (has(middles, bit + 1) and has(row, bit) != has(row, bit + 2) and has(starts, bit))
-}
-
 proof fn line_is_open(axis: Axis, bit: Hole, jump: Jump, pegs: Holes, direction: Direction) {
   require bit < max_holes - 2, axis.has_jump_at(bit, jump)
   require jump.is_open(if direction is :forward { pegs } else { ~pegs })
   claim has(axis.open_lines(pegs, direction), bit)
-
-  row = axis.order.image(pegs)
-  three_bits(row, if direction is :forward { row } else { ~row }, axis.line_starts, bit)
 }
 
 proof fn lines_are_steps(mover: Mover, shards: [List<Holes>], pegs: Holes, direction: Direction) {

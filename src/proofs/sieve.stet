@@ -58,14 +58,6 @@ spec fn blend(goal: Holes, pegs: Holes, bytes: Int) -> Holes {
   (pegs & low) | (goal & ~low)
 }
 
-proof fn one_byte_is_taken(goal: Holes, pegs: Holes, byte: Int) {
-  require 0 <= byte < 8
-  claim every hole: Hole {
-    has(with_byte(goal, byte, byte_of(pegs, byte)), hole)
-      == has(if hole / 8 == byte { pegs } else { goal }, hole)
-  }
-}
-
 proof fn totals_balance(weights: [Int], a: Holes, b: Holes, c: Holes, d: Holes) {
   require every hole: Hole {
     Int(has(a, hole)) + Int(has(b, hole)) == Int(has(c, hole)) + Int(has(d, hole))
@@ -94,7 +86,6 @@ proof fn first_shares_add_up(
     prove rows[256 * byte + byte_of(pegs, byte)][lane]
       == to_spare(weights, direction, goal, changed)
     first_shares_add_up(rows, lane, weights, direction, goal, pegs, byte)
-    one_byte_is_taken(goal, pegs, byte)
     totals_balance(weights, blend(goal, pegs, bytes), goal, blend(goal, pegs, byte), changed)
   }
 }
@@ -125,12 +116,10 @@ proof fn game_never_gains(board: Board, weights: [Int], path: [Holes]) {
   claim total(weights, path[path.size - 1]) <= total(weights, path[0])
 
   if path.size > 1 {
-    prove is_move(board, path[0], path[1])
     if board.jumps.first_where(jump => is_made(jump, path[0], path[1])) is some(jump) {
       total_after_jump(board, weights, path[0], jump)
     }
 
-    part_is_a_game(board, path, 1, path.size)
     game_never_gains(board, weights, path[1..])
   }
 }

@@ -41,6 +41,8 @@ proof fn images_share_their_least(board: Board, mirrors: [Shuffle], mirror: Shuf
   claim least_image(mirrors, mirror.image(pegs)) == least_image(mirrors, pegs)
 
   inverse = inverse_of(board, mirrors, mirror)
+
+  // Each of the two is an image of the other.
   image_has_no_less(board, mirrors, mirror, pegs)
   image_has_no_less(board, mirrors, inverse, mirror.image(pegs))
   image_is_undone(mirror, inverse, pegs)
@@ -101,8 +103,6 @@ proof fn image_of_a_game(
     prove every step in 1..path.size { is_move(board, turned[step - 1], turned[step]) } by {
       image_of_a_move(board, mirrors, mirror, path[step - 1], path[step])
     }
-
-    prove joins(board, turned, mirror.image(start), mirror.image(finish))
   }
 }
 
@@ -123,14 +123,11 @@ pub proof fn least_image_keeps_steps(
 
   if mirrors.first_where(mirror => mirror.image(here) == least_image(mirrors, here))
       is some(mirror) {
-    if direction is :forward {
-      image_of_a_move(board, mirrors, mirror, here, next)
-    } else {
-      image_of_a_move(board, mirrors, mirror, next, here)
-    }
+    // The symmetry that makes `here` canonical takes the step along with it.
+    (before, after) = if direction is :forward { (here, next) } else { (next, here) }
+    image_of_a_move(board, mirrors, mirror, before, after)
 
     images_share_their_least(board, mirrors, mirror, next)
-    prove is_step(board, direction, least_image(mirrors, here), mirror.image(next))
   }
 }
 
