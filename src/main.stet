@@ -8,8 +8,8 @@ import ./drawing
 import ./memory { Megabytes }
 import ./obstacle { is_impossible }
 import ./report
-import ./solver { Verdict }
 import ./search
+import ./solver { Verdict }
 
 const exit_trouble = 2
 
@@ -41,6 +41,7 @@ fn main() -> u8 {
   }
 
   claim io.write_stdout.calls.size <= 1
+  claim not solver.decide called or io.write_stdout returned _ or result == exit_trouble
   claim never uses Stdout except [io.write_stdout, cli.read, cli.report]
 
   // The exit code is true too.
