@@ -61,6 +61,15 @@ test "the simplest obstacles are put in words" with scenarios {
   })
 }
 
+// This finish's peg is in line with two empty holes, though no jump could have left it there.
+test "a peg between two empty holes isn't denied" with scenarios {
+  with_tool(() => {
+    ran = run_square("o o .", ". o .")
+    expect ran.stdout.starts_with("Impossible: no jump can end in the finish.")
+    expect not ran.stdout.contains("a peg in line with two empty holes")
+  })
+}
+
 test "a parity class is drawn" with scenarios {
   with_tool(() => {
     expect run_square("o o . .", ". . . o") == printed(1, [
