@@ -57,6 +57,21 @@ def play_at_random(rng, jumps, pegs, pegs_left):
     return pegs
 
 
+def is_true(reason, jumps, start, finish):
+    """Takes one of the simplest obstacles at its word. It's false if the words are unknown."""
+    meanings = {
+        "Impossible, by counting pegs. Every jump removes one."
+        f" The start has {len(start)} and the finish has {len(finish)}.":
+            start != finish and len(start) <= len(finish),
+        "Impossible: no jump can be made from the start.":
+            not any(a in start and b in start and c not in start for a, b, c in jumps),
+        "Impossible: no jump can end in the finish."
+        " A jump leaves a peg in line with two empty holes, and the finish has no such peg.":
+            not any(len(finish & set(line)) == 1 for line in jumps),
+    }
+    return meanings.get(" ".join(reason.split()), False)
+
+
 def check(grid, places, start, finish, megabytes=16):
     """Returns the kind of answer that the program gave."""
     puzzle = f"{grid}\nstart\n{draw(places, start)}\nfinish\n{draw(places, finish)}\n"
@@ -87,6 +102,8 @@ def check(grid, places, start, finish, megabytes=16):
         else:
             assert all(weights[c] <= weights[a] + weights[b] for a, b, c in jumps), context
             assert before < after, context
+    elif kind == "Impossible":
+        assert is_true(ran.stdout, jumps, start, finish), context
     return kind
 
 
@@ -165,7 +182,17 @@ def check_full_search_starts():
             raise AssertionError(f"no symmetric puzzle on {draw(places, set())}")
 
 
+def check_small_puzzles():
+    """Tries every puzzle on a row and on a bent board. Most have one of the simplest obstacles."""
+    for grid, places in [square(1, 4), ("triangular", [(0, 0), (1, 1), (2, 2), (2, 4)])]:
+        positions = [{hole for hole in range(4) if bits >> hole & 1} for bits in range(16)]
+        for start in positions:
+            for finish in positions:
+                check(grid, places, start, finish)
+
+
 def main():
+    check_small_puzzles()
     check_survey()
     check_full_search_starts()
     rng = random.Random(1)
