@@ -54,19 +54,15 @@ test "the simplest obstacles are put in words" with scenarios {
     ])
     expect run_square("o o o", "o . .")
       == printed(1, ["Impossible: no jump can be made from the start."])
-    expect run_square("o o .", ". . .") == printed(1, [
-      "Impossible: no jump can end in the finish.",
-      "A jump leaves a peg in line with two empty holes, and the finish has no such peg.",
-    ])
-  })
-}
 
-// This finish's peg is in line with two empty holes, though no jump could have left it there.
-test "a peg between two empty holes isn't denied" with scenarios {
-  with_tool(() => {
-    ran = run_square("o o .", ". o .")
-    expect ran.stdout.starts_with("Impossible: no jump can end in the finish.")
-    expect not ran.stdout.contains("a peg in line with two empty holes")
+    // A peg between two empty holes is in line with them, but no jump leaves it there.
+    for finish in [". . .", ". o ."] {
+      expect run_square("o o .", finish) == printed(1, [
+        "Impossible: no jump can end in the finish.",
+        "A jump leaves a peg at one end of three adjacent holes in a line, with the other two empty.",
+        "The finish has no such line.",
+      ])
+    }
   })
 }
 

@@ -74,7 +74,8 @@ fn impossibility(puzzle: Puzzle, found: Obstacle) -> Text {
     :no_first_jump => "Impossible: no jump can be made from the start.\n"
     :no_last_jump => """
       Impossible: no jump can end in the finish.
-      A jump leaves a peg in line with two empty holes, and the finish has no such peg.
+      A jump leaves a peg at one end of three adjacent holes in a line, with the other two empty.
+      The finish has no such line.
 
       """
     :parity(weights) => """

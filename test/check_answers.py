@@ -66,8 +66,9 @@ def is_true(reason, jumps, start, finish):
         "Impossible: no jump can be made from the start.":
             not any(a in start and b in start and c not in start for a, b, c in jumps),
         "Impossible: no jump can end in the finish."
-        " A jump leaves a peg in line with two empty holes, and the finish has no such peg.":
-            not any(len(finish & set(line)) == 1 for line in jumps),
+        " A jump leaves a peg at one end of three adjacent holes in a line,"
+        " with the other two empty. The finish has no such line.":
+            not any(finish & {a, b, c} in ({a}, {c}) for a, b, c in jumps),
     }
     return meanings.get(" ".join(reason.split()), False)
 
