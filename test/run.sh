@@ -28,6 +28,13 @@ expect_text err 'no such file or folder'
 expect_exit 0 "$PROGRAM" --help
 expect_text out usage
 
+# Input that's far too long to be a puzzle is refused before it has all been read.
+{ head -c 20000000 /dev/zero && touch all_was_read; } | expect_exit 2 "$PROGRAM"
+if [ -e all_was_read ]; then
+  echo "20 MB of input was read to its end"
+  exit 1
+fi
+
 # Tallies rule this out, though a search through its positions would need over a gigabyte.
 cat > diamond.txt <<'END'
 square
