@@ -5,7 +5,7 @@ import cli
 import io
 import ./board { Jump, leads }
 import ./drawing
-import ./memory { Megabytes }
+import ./memory { Megabytes, max_file_kilobytes }
 import ./obstacle { is_impossible }
 import ./report
 import ./search
@@ -54,7 +54,11 @@ fn main() -> u8 {
   claim if search.run returned :out_of_memory { result == 3 or result == exit_trouble }
 
   options = cli.read<Options>("pegjump") catch e { return cli.report(e) }
-  file = io.reader_or_stdin(options.file?.path()).read_all() catch e {
+  file = io.reader_or_stdin(options.file?.path()).read_all(max_file_kilobytes << 10) catch e {
+    if e.reason is :too_large {
+      return io.report(exit_trouble, "pegjump: a puzzle can have at most {max_file_kilobytes} KB")
+    }
+
     return io.report(exit_trouble, "pegjump: {e}")
   }
 

@@ -31,6 +31,15 @@ test "bad input exits with 2" with scenarios {
   })
 }
 
+test "a puzzle can have 256 KB, and no more" with scenarios {
+  with_tool(() => {
+    longest = short_row.pad_end(256 * 1024, '#')
+    expect run_command("", input: longest) == run_command("row.txt")
+    expect run_command("", input: longest + "#")
+      == CommandResult { exit_code: 2, stderr: "pegjump: a puzzle can have at most 256 KB\n" }
+  })
+}
+
 // Takes the rows of each drawing with slashes between them.
 fn run_square(start: Str, finish: Str) -> CommandResult {
   run_command("", input: "square\nstart\n{start}\nfinish\n{finish}\n".replace("/", "\n"))

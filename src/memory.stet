@@ -3,9 +3,12 @@
 import runtime
 import unix { Machine }
 
-// This covers the program, its tables, the shortcut, and the positions that are passing between
-// threads.
+// This covers the program, the puzzle's file, its tables, the shortcut, and the positions that are
+// passing between threads.
 const fixed_megabytes = 32
+
+// A puzzle seldom needs one kilobyte. Splitting a file into lines can take 40 times its size.
+pub const max_file_kilobytes = 256
 
 pub type Megabytes = Int where 0 <= it < 1 << 36
 
