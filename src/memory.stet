@@ -24,8 +24,8 @@ pub fn within_machine(requested: Megabytes) -> Megabytes {
   min(requested, safe_share(machine.available >> 20))
 }
 
-// The allocator holds up to a third more than the search is using, since freed blocks can't always
-// be reused.
+// The allocator holds up to half as much again as the search is using, since freed blocks can't
+// always be reused.
 fn safe_share(megabytes: Int) -> Int { max(megabytes - fixed_megabytes, 0) * 3 / 5 }
 
 expect safe_share(10) == 0 and safe_share(1032) == 600
