@@ -1,14 +1,27 @@
 # Notes
 
 ## Open questions about the spec
+- **Should a comment that looks like part of a row be refused?** `#` begins a comment, but it's also
+  a common way to draw a missing hole. If the English board's corners are drawn as `# # o o o # #`,
+  four rows are dropped without warning, and the 3 by 7 board that's left is called impossible.
+  Refusing any comment that has only `o`, `.`, `#` and spaces would stop that, but would also refuse
+  a row that was commented out on purpose.
 - **Is a finished search a proof?** The spec promises a short proof only "where it can find one".
   When every sequence of jumps has been ruled out and there's no short proof, the answer is
-  "impossible", and it says that it rests on the search alone. That includes a search that rules
-  out every count of the jumps between the first few and the last few. The answer then gives only
-  the few positions that it went through, and not the cases.
+  "impossible", and it says that it rests on the search alone.
+- **Should an answer from the census say so?** The census rules out every count of the jumps between
+  the first few and the last few. Its answer gives only the few positions that it went through, and
+  not the cases, so a large board can be impossible "by a complete search from both ends, through 2
+  positions". That sounds as if it could be checked by hand, and it can't. It could have words of
+  its own, with the number of cases.
 - **May the finish be "one peg, anywhere"?** The spec says "a finish", so it's one exact position.
 - **How do parity classes prune a search?** No jump changes a position's class, so the class is
   tested once, before the search, and rules out all of it or none.
+- **Should the smallest puzzles be solved however little memory there is?** If the limits leave
+  33 MB or less, the search gets none, and even a puzzle of one jump is undecided.
+- **Should a run watch the machine's memory as it goes?** It asks once, so several runs that start
+  together, each with a large `--memory`, can take more than there is. One may then be killed with
+  no answer, where the spec asks for "undecided".
 
 ## Rules that must always hold
 1. A solution can be played: each move is a legal jump that removes exactly one peg, and the last
