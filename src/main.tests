@@ -1,5 +1,5 @@
 // These tests run the real main on a simulated machine.
-import server/scenarios { CommandResult, run_command }
+import server/scenarios { CommandResult, run_command, write_file }
 import ./samples
 import ./shortcut
 
@@ -28,6 +28,73 @@ test "bad input exits with 2" with scenarios {
     }
 
     expect run_command("--fast").exit_code == 2
+  })
+}
+
+fn refused_comment(line: Int) -> CommandResult {
+  CommandResult {
+    exit_code: 2,
+    stderr: "pegjump: line {line}: # begins a comment, so leave a space where there's no hole, "
+      + "or put a word in the comment\n",
+  }
+}
+
+test "a # that may stand for a missing hole is refused" with scenarios {
+  with_tool(() => {
+    english = """
+      square
+      start
+      # # o o o # #
+      # # o o o # #
+      o o o o o o o
+      o o o . o o o
+      o o o o o o o
+      # # o o o # #
+      # # o o o # #
+      finish
+      # # . . . # #
+      # # . . . # #
+      . . . . . . .
+      . . . o . . .
+      . . . . . . .
+      # # . . . # #
+      # # . . . # #
+
+      """
+    write_file("english.txt", english)
+    expect run_command("english.txt") == refused_comment(3)
+
+    for (file, line) in [
+      ("square\nstart\no o o\n# # #\no o o\n. . .\nfinish\n. . .\n# # #\n. . .\no o o\n", 4),
+      ("square\r\nstart\r\no o . # o\r\nfinish\r\n. . o # .\r\n", 3),
+      ("triangular\n# a first try\nstart\no o .\n\nfinish\n. . o\n#\n", 8),
+    ] {
+      expect run_command("", input: file) == refused_comment(line)
+    }
+  })
+}
+
+test "a comment may have a word, or come before the drawings" with scenarios {
+  with_tool(() => {
+    file = """
+      ####
+      # o o .
+      square #
+      start # o
+      # one row
+      o o . # two pegs.
+      finish
+      # old: . o .
+      . . o # o marks the peg
+
+      """
+    expect run_command("", input: file) == printed(0, [
+      "Solved in 1 jump. The holes are numbered like this:",
+      "",
+      "  1 2 3",
+      "",
+      " 1. 1 over 2 to 3",
+    ])
   })
 }
 
