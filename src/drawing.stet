@@ -29,6 +29,12 @@ pub fn parse(file: Str) -> Puzzle {
     is_drawn_in(lines_of(file), result) and is_tidy(result.board.grid, result.board.places)
   }
 
+  // No comment that was left out of it could have been meant as part of a row.
+  spec all = file.lines()
+  claim if succeeds {
+    every at in 0..all.size { not has_unclear_comment(all, at) }
+  }
+
   lines = lines_of(file)
   last_line = lines.last()?.number else 1
   grid_at = next_filled(lines, 0) else fail Error { line: last_line, problem: :no_grid }
@@ -175,6 +181,15 @@ spec fn has_sections(
 
 spec fn is_row(line: Str) -> Bool {
   not line.has('#') or any n in utf8_chars(line.cut('#').0) { not is_blank_char(n) }
+}
+
+// Whether this line is below "start", and has a comment of nothing but #, o, periods and white
+// space.
+spec fn has_unclear_comment(lines: [Str], at: Int) -> Bool {
+  0 <= at < lines.size
+    and (any above in lines[..at] { above.cut('#').0.trim() == "start" })
+    and lines[at].cut('#').1 is some(comment)
+    and every n in utf8_chars(comment) { n == '#' or n == 'o' or n == '.' or is_blank_char(n) }
 }
 
 spec fn are_blank(lines: [Line]) -> Bool {
