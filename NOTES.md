@@ -1,11 +1,6 @@
 # Notes
 
 ## Open questions about the spec
-- **Should a comment that looks like part of a row be refused?** `#` begins a comment, but it's also
-  a common way to draw a missing hole. If the English board's corners are drawn as `# # o o o # #`,
-  four rows are dropped without warning, and the 3 by 7 board that's left is called impossible.
-  Refusing any comment that has only `o`, `.`, `#` and spaces would stop that, but would also refuse
-  a row that was commented out on purpose.
 - **Is a finished search a proof?** The spec promises a short proof only "where it can find one".
   When every sequence of jumps has been ruled out and there's no short proof, the answer is
   "impossible", and it says that it rests on the search alone.
@@ -30,7 +25,9 @@
 3. A printed proof stands up to checking by hand. A weighting holds for every possible jump on the
    board, and so does a parity class.
 4. Running out of memory is reported as undecided, and never as impossible.
-5. The board that's solved is the one that I drew. A drawing that's unclear is refused.
+5. The board that's solved is the one that I drew. A drawing that's unclear is refused. A file
+   never gets a verdict if a comment below the line `start` has nothing but `#`, `o`, `.` and white
+   space.
 
 ## Other rules
 - A puzzle whose start is its finish is solved in 0 jumps.
@@ -38,6 +35,8 @@
   last jump, a parity class, a pagoda function.
 - A blank line inside a drawing is a row with no holes, so no peg crosses it. A line that only has a
   comment isn't a row. A tab in a drawing is refused.
+- In a comment, white space includes tabs, Unicode's spaces and the zero-width ones, so none of those
+  makes a comment pass for a word.
 - The start and the finish may be indented differently, but have to have the same holes.
 - `--memory` is lowered to three fifths of what the machine or its limits leave, after 32 MB for the
   program itself. An undecided answer says if that happened. The first milliseconds of a search keep

@@ -8,6 +8,7 @@ pub table Problem | message: Literal {
   no_start        | "expected \"start\", and then a drawing"
   no_finish       | "expected \"finish\", and then a drawing"
   unknown_symbol  | "draw a peg as o and an empty hole as a period, with spaces elsewhere"
+  unclear_comment | "# begins a comment, so leave a space where there's no hole, or put a word in the comment"
   crowded         | "put a space between the holes in a row"
   off_square      | "on a square grid, holes have to line up in columns, two characters apart"
   off_triangular  | "on a triangular grid, each row has to be offset from the last by one character"
@@ -35,6 +36,16 @@ pub fn parse(file: Str) -> Puzzle {
     every at in 0..all.size { not has_unclear_comment(all, at) }
   }
 
+  // A file is only refused for a comment if it has such a one, and the first is named.
+  claim if fails Error { line, problem: :unclear_comment } {
+    has_unclear_comment(all, line - 1)
+      and every at in 0..line - 1 { not has_unclear_comment(all, at) }
+  }
+
+  if find_unclear_comment(file.lines()) is some(at) {
+    fail Error { line: at + 1, problem: :unclear_comment }
+  }
+
   lines = lines_of(file)
   last_line = lines.last()?.number else 1
   grid_at = next_filled(lines, 0) else fail Error { line: last_line, problem: :no_grid }
@@ -58,6 +69,29 @@ pub fn parse(file: Str) -> Puzzle {
   proof marks_show_pegs(lines[start_at + 1..finish_at], start, puzzle.board.places, puzzle.start)
   proof marks_show_pegs(lines[finish_at + 1..], finish, puzzle.board.places, puzzle.finish)
   puzzle
+}
+
+// Finds the first comment below "start" that may be a piece of a row, with # for a missing hole.
+fn find_unclear_comment(lines: [Str]) -> Int? {
+  start_at = try lines.find_where(line => line.cut('#').0.trim() == "start")
+  below = start_at + 1
+  below + try lines[below..].find_where(
+    line => line.cut('#').1 is some(comment) and looks_drawn(comment)
+  )
+}
+
+fn looks_drawn(comment: Str) -> Bool {
+  claim result
+    == every n in utf8_chars(comment) { n == '#' or n == 'o' or n == '.' or is_blank_char(n) }
+
+  comment.char_list().all(symbol => symbol is '#' | 'o' | '.' or is_blank(symbol))
+}
+
+fn is_blank(symbol: Char) -> Bool {
+  claim result == is_blank_char(Int(symbol))
+
+  proof utf8_one(Int(symbol))
+  "{symbol}".is_blank()
 }
 
 // Leaves out the comments. A blank line is a row without holes, but a line that only has a comment
@@ -91,6 +125,8 @@ fn read_marks(grid: Grid, heading_line: Int, rows: [Line]) -> List<Mark> {
     any corner: Place { are_marks_of(rows, corner, result) }
   }
 
+  claim never fails Error { problem: :unclear_comment, .. }
+
   marks = find_marks(grid, rows)
   left = marks.map(mark => mark.place.column).min()
     else fail Error { line: heading_line, problem: :no_holes }
@@ -107,6 +143,7 @@ fn read_marks(grid: Grid, heading_line: Int, rows: [Line]) -> List<Mark> {
 fn find_marks(grid: Grid, rows: [Line]) -> List<Mark> {
   claim if succeeds { are_marks_of(rows, Place { row: 0, column: 0 }, result) }
   claim if succeeds { is_tidy(grid, result.map(mark => mark.place)) }
+  claim never fails Error { problem: :unclear_comment, .. }
 
   var marks = List<Mark>()
   for row, line in rows {

@@ -38,6 +38,26 @@ test "an unclear drawing is refused" {
   expect problem_in("square\nstart\no o\nfinish\no\no") == (4, :different_holes)
 }
 
+test "below start, a comment needs more than #, o, periods and white space" {
+  lines = ["square", "start", "o o .", "", "finish", ". . o", ""]
+  at = each(0..7)
+  comment = each("#", "#####", "# o o .", "#.", "#\t#\u{b}o\u{c}\r ", "#\u{a0}o\u{3000}.\u{200b}")
+  other = each("", "x", "O", "0", "-", "é")
+  var commented: List<Text> = lines.map(line => "{line}")
+  commented[at].add(comment + other)
+  file = commented.join(each("\n", "\r\n"))
+  if at > 1 and other.is_empty() {
+    expect problem_in(file) == (at + 1, :unclear_comment)
+  } else {
+    expect parse(file) == parse(lines.join("\n"))
+  }
+}
+
+test "the first unclear comment is named, and lines that only have a comment are counted" {
+  expect problem_in("\u{feff}#\nsquare\n# start\n#\n start # top\n# a row\no #\n#\nfinish\no #")
+    == (7, :unclear_comment)
+}
+
 test "a board can have 64 holes in any shape, but not 65" {
   expect parse("square\nstart\n{"o ".repeat(64)}\nfinish\n{". ".repeat(64)}").start == ~u64(0)
   expect problem_in("square\nstart\n{"o\n".repeat(65)}finish\n.") == (67, :too_many_holes)

@@ -100,7 +100,7 @@ test "a comment may have a word, or come before the drawings" with scenarios {
 
 test "a puzzle can have 256 KB, and no more" with scenarios {
   with_tool(() => {
-    longest = short_row.pad_end(256 * 1024, '#')
+    longest = "{short_row}# padding".pad_end(256 * 1024, '#')
     expect run_command("", input: longest) == run_command("row.txt")
     expect run_command("", input: longest + "#")
       == CommandResult { exit_code: 2, stderr: "pegjump: a puzzle can have at most 256 KB\n" }
