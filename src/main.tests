@@ -195,6 +195,29 @@ test "an answer that rests on the search says so" with scenarios {
   })
 }
 
+const no_short_proof =
+  "No short proof was found: no parity class or pagoda function rules the puzzle out."
+
+test "an answer that rests on tallies says so, with no count" with scenarios {
+  with_tool(() => {
+    puzzle = samples.one_to_one(samples.long_cross(), 2, 2)
+    expect run_command("", input: samples.file_of(puzzle)) == printed(1, [
+      "Impossible, by a complete search through tallies of the jumps. Its cases aren't shown.",
+      no_short_proof,
+    ])
+  })
+}
+
+test "an answer from the full search counts its positions" with scenarios {
+  with_tool(() => {
+    puzzle = samples.one_to_one(samples.triangle(5), 5, 1)
+    expect run_command("", input: samples.file_of(puzzle)) == printed(1, [
+      "Impossible, by a complete search from both ends, through 930 positions.",
+      no_short_proof,
+    ])
+  })
+}
+
 test "running out of memory is undecided, and exits with 3" with scenarios {
   with_tool(() => {
     solvable = "square\nstart\no o .\nfinish\n. . o\n"

@@ -62,7 +62,7 @@ finish
         o
 END
 expect_exit 1 env STET_MEMORY=64M "$PROGRAM" diamond.txt
-expect_text out "Impossible, by a complete search"
+expect_text out "Impossible, by a complete search through tallies of the jumps."
 expect_exit 3 env STET_MEMORY=16M "$PROGRAM" diamond.txt
 
 # Only the full search decides this one, with layers large enough to be pruned and shared out.
