@@ -104,7 +104,11 @@ pub spec fn states(text: [u8], puzzle: Puzzle, verdict: Verdict) -> Bool {
   match verdict {
     :solved(jumps) => states_solution(text, puzzle.board, jumps)
     :blocked(found) => states_obstacle(text, puzzle, found)
-    :exhausted(_) => text.starts_with("Impossible, by a complete search")
+    :exhausted(positions) => text.starts_with(
+      "Impossible, by a complete search from both ends, through "
+        + decimal_with_commas(positions)
+        + " positions."
+    )
     :undecided => text.starts_with("Undecided: the search ran out of memory")
   }
 }

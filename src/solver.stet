@@ -22,6 +22,7 @@ pub fn decide(puzzle: Puzzle, memory: Size, to_spare: fn() -> Size) -> Verdict {
 
   // The reason that's given is true, and not just the verdict.
   claim if result is :blocked(found) { found.is_true_of(puzzle) }
+  claim if result is :exhausted(positions) { search.run returned :exhausted(positions) }
 
   // The puzzle is undecided exactly if the full search ran out of memory.
   claim (result is :undecided) == search.run returned :out_of_memory
