@@ -4,11 +4,9 @@
 - **Is a finished search a proof?** The spec promises a short proof only "where it can find one".
   When every sequence of jumps has been ruled out and there's no short proof, the answer is
   "impossible", and it says that it rests on the search alone.
-- **Should an answer from the census say so?** The census rules out every count of the jumps between
-  the first few and the last few. Its answer gives only the few positions that it went through, and
-  not the cases, so a large board can be impossible "by a complete search from both ends, through 2
-  positions". That sounds as if it could be checked by hand, and it can't. It could have words of
-  its own, with the number of cases.
+- **Should the census name tallies when it didn't need any?** It begins by playing the few possible
+  first and last jumps. Very seldom, those already come to a dead end, and leave no case to count. The
+  census is still what ruled the puzzle out, so the answer names tallies, as its others do.
 - **May the finish be "one peg, anywhere"?** The spec says "a finish", so it's one exact position.
 - **How do parity classes prune a search?** No jump changes a position's class, so the class is
   tested once, before the search, and rules out all of it or none.
@@ -28,11 +26,15 @@
 5. The board that's solved is the one that I drew. A drawing that's unclear is refused. A file
    never gets a verdict if a comment below the line `start` has nothing but `#`, `o`, `.` and white
    space.
+6. An "impossible" names what really ruled the puzzle out.
 
 ## Other rules
 - A puzzle whose start is its finish is solved in 0 jumps.
 - If several short proofs apply, the first of these is printed: counting pegs, no first jump, no
-  last jump, a parity class, a pagoda function.
+  last jump, a parity class, a pagoda function. Any of them comes before the census's answer or the
+  full search's.
+- With little memory, the census may not run or finish, so the same puzzle can be ruled out by the full
+  search instead, and its answer then says so.
 - A blank line inside a drawing is a row with no holes, so no peg crosses it. A line that only has a
   comment isn't a row. A tab in a drawing is refused.
 - In a comment, white space includes tabs, Unicode's spaces and the zero-width ones, so none of those

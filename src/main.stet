@@ -14,9 +14,9 @@ import ./solver { Verdict }
 const exit_trouble = 2
 
 table exit_code(verdict: Verdict) -> u8 {
-  :solved(_)                   => 0
-  :blocked(_) or :exhausted(_) => 1
-  :undecided                   => 3
+  :solved(_)                                => 0
+  :blocked(_) or :no_tally or :exhausted(_) => 1
+  :undecided                                => 3
 }
 
 // Solves the peg-jumping puzzle that's drawn in FILE or on standard input, or shows that it's

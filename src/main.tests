@@ -200,11 +200,18 @@ const no_short_proof =
 
 test "an answer that rests on tallies says so, with no count" with scenarios {
   with_tool(() => {
-    puzzle = samples.one_to_one(samples.long_cross(), 2, 2)
-    expect run_command("", input: samples.file_of(puzzle)) == printed(1, [
+    expected = printed(1, [
       "Impossible, by a complete search through tallies of the jumps. Its cases aren't shown.",
       no_short_proof,
     ])
+    puzzle = samples.one_to_one(samples.long_cross(), 2, 2)
+    expect run_command("", input: samples.file_of(puzzle)) == expected
+
+    // Here the census's first and last jumps already leave it no case.
+    expect run_square(
+      "o o o o o/o o o . o o ./o o o o o o o",
+      ". . . . o/. . . . . . ./. . . . . . .",
+    ) == expected
   })
 }
 

@@ -13,17 +13,15 @@ const max_positions = 4
 // What's left to solve, after some first jumps and before some last ones.
 pub data Middle { start: Holes, finish: Holes, outer_jumps: List<Jump> }
 
-// The puzzle has a solution exactly if one of the middles does. `positions` is how many were seen.
-pub data Openings { middles: List<Middle>, positions: Int }
-
 type Line { pegs: Holes, jumps: List<Jump> }
 
 // The lines from one end, which each have `depth` jumps.
-type End { lines: List<Line>, depth: Size, positions: Int }
+type End { lines: List<Line>, depth: Size }
 
-pub fn find(puzzle: Puzzle) -> Openings {
+// The puzzle has a solution exactly if one of the middles does.
+pub fn find(puzzle: Puzzle) -> List<Middle> {
   claim if can_reach(puzzle.board, puzzle.start, puzzle.finish) {
-    any middle in result.middles { middle.is_solvable(puzzle.board) }
+    any middle in result { middle.is_solvable(puzzle.board) }
   }
 
   gap = puzzle.start.count_ones() - puzzle.finish.count_ones()
@@ -39,7 +37,7 @@ pub fn find(puzzle: Puzzle) -> Openings {
     part_is_a_game(puzzle.board, path, firsts.depth, path.size - lasts.depth)
   }
 
-  Openings { middles, positions: firsts.positions + lasts.positions }
+  middles
 }
 
 // Follows one end of the puzzle, for at most `gap` jumps.
@@ -52,15 +50,14 @@ fn follow(puzzle: Puzzle, direction: Direction, gap: Int) -> End {
   }
 
   var lines: List<Line> = [Line { pegs: direction.opposite().goal(puzzle), jumps: [] }]
-  var depth: Size = 0, positions = 1
+  var depth: Size = 0
   while depth < gap and not lines.is_empty() {
     longer = extend(puzzle.board, lines, direction) else break
     lines = longer
-    positions += lines.size
     depth += 1
   }
 
-  End { lines, depth, positions }
+  End { lines, depth }
 }
 
 // Returns a line to every position that's one jump further on, unless there are too many.

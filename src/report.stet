@@ -15,6 +15,11 @@ pub fn text(puzzle: Puzzle, verdict: Verdict, memory: Memory) -> Text {
   match verdict {
     :solved(jumps) => solution(puzzle.board, jumps)
     :blocked(found) => impossibility(puzzle, found)
+    :no_tally => """
+      Impossible, by a complete search through tallies of the jumps. Its cases aren't shown.
+      No short proof was found: no parity class or pagoda function rules the puzzle out.
+
+      """
     :exhausted(positions) => """
       Impossible, by a complete search from both ends, through {positions.with_commas()} positions.
       No short proof was found: no parity class or pagoda function rules the puzzle out.
@@ -104,6 +109,7 @@ pub spec fn states(text: [u8], puzzle: Puzzle, verdict: Verdict) -> Bool {
   match verdict {
     :solved(jumps) => states_solution(text, puzzle.board, jumps)
     :blocked(found) => states_obstacle(text, puzzle, found)
+    :no_tally => text.starts_with("Impossible, by a complete search through tallies of the jumps.")
     :exhausted(positions) => text.starts_with(
       "Impossible, by a complete search from both ends, through "
         + decimal_with_commas(positions)

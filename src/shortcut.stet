@@ -9,7 +9,7 @@ import ./scout { Scout }
 import ./tally { Census }
 import ./terrain { Terrain }
 
-pub type Outcome = solved(List<Jump>) | exhausted(positions: Int)
+pub type Outcome = solved(List<Jump>) | no_tally
 
 const first_width = 24
 const last_width = 1 << 15
@@ -43,7 +43,7 @@ type Shortcut {
 // Keeps at most `memory` bytes of positions. Returns none if the puzzle needs the full search.
 pub fn run(puzzle: Puzzle, memory: Size) -> Outcome? {
   // This holds however little memory or credit there is, and whatever the scouts report.
-  claim if result is some(:exhausted(_)) { is_impossible(puzzle) }
+  claim if result is some(:no_tally) { is_impossible(puzzle) }
 
   proof impossible_without_a_game(puzzle)
 
@@ -78,9 +78,7 @@ fn Shortcut.price(self, width: Size) -> Int {
 fn Shortcut.spend_credit(edit self) -> Outcome? {
   proved require @has_lost_nothing()
   claim @puzzle == old @puzzle and @has_lost_nothing()
-  claim if result is some(:exhausted(_)) {
-    not can_reach(@puzzle.board, @puzzle.start, @puzzle.finish)
-  }
+  claim if result is some(:no_tally) { not can_reach(@puzzle.board, @puzzle.start, @puzzle.finish) }
 
   board = @puzzle.board
   if @census is none and @credit >= setup_per_entry * board.size() * board.jumps.size {
@@ -91,7 +89,7 @@ fn Shortcut.spend_credit(edit self) -> Outcome? {
     edit census = @census else return none
     match census.advance(board, edit @credit) {
       :nothing_yet => return none
-      :no_tally => return :exhausted(census.positions)
+      :no_tally => return :no_tally
       :promising(jumps) => if @put_in_order(jumps) is some(solution) { return :solved(solution) }
     }
   }

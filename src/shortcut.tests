@@ -7,7 +7,7 @@ test "what it decides agrees with the plain model" (seed: Seed) {
   is_solvable = plain_reachable(puzzle.board, puzzle.start).has(puzzle.finish)
   match run(puzzle, plenty) {
     some(:solved(jumps)) => expect is_solvable and puzzle.is_solved_by(jumps)
-    some(:exhausted(_)) => expect not is_solvable
+    some(:no_tally) => expect not is_solvable
     none => {}  // It's left to the full search.
   }
 }
@@ -19,7 +19,7 @@ test "a tally shows the way through a puzzle that's too tight for the scouts" {
 
 test "the census gets enough turns to rule out the hardest puzzles" {
   puzzle = each(one_to_one(diamond(), 2, 40), one_to_one(long_cross(), 2, 2))
-  expect run(puzzle, plenty) is some(:exhausted(_))
+  expect run(puzzle, plenty) is some(:no_tally)
 }
 
 test "with no memory, it decides nothing" { expect run(one_to_one(diamond(), 2, 19), 0) is none }

@@ -5,11 +5,13 @@ import ./pagoda
 import ./parity
 import ./search
 import ./shortcut
+import ./tally { Census }
 
 pub type Verdict =
   | solved(List<Jump>)
   | blocked(Obstacle)
-  | exhausted(positions: Int)  // impossible, but only a search shows it
+  | no_tally                   // impossible, but only the census of tallies shows it
+  | exhausted(positions: Int)  // impossible, but only the full search shows it
   | undecided                  // memory ran out
 
 // Keeps at most `memory` bytes of positions. If it comes to the full search, `to_spare` is asked
@@ -18,11 +20,18 @@ pub fn decide(puzzle: Puzzle, memory: Size, to_spare: fn() -> Size) -> Verdict {
   claim if result is :solved(jumps) { leads(puzzle.board, puzzle.start, jumps, puzzle.finish) }
 
   // A puzzle that can be solved is never called impossible, however little memory there is.
-  claim if result is :blocked(_) | :exhausted(_) { is_impossible(puzzle) }
+  claim if result is :blocked(_) | :no_tally | :exhausted(_) { is_impossible(puzzle) }
 
   // The reason that's given is true, and not just the verdict.
   claim if result is :blocked(found) { found.is_true_of(puzzle) }
+  claim if result is :no_tally { Census.advance returned :no_tally }
   claim if result is :exhausted(positions) { search.run returned :exhausted(positions) }
+
+  // If the census rules a puzzle out, the verdict says so, but a short proof comes first.
+  claim if Census.advance returned :no_tally { result is :no_tally | :blocked(_) }
+  claim if result is :no_tally | :exhausted(_) {
+    parity.find(puzzle) is none and pagoda.find(puzzle.board, puzzle.start, puzzle.finish) is none
+  }
 
   // The puzzle is undecided exactly if the full search ran out of memory.
   claim (result is :undecided) == search.run returned :out_of_memory
@@ -36,7 +45,7 @@ pub fn decide(puzzle: Puzzle, memory: Size, to_spare: fn() -> Size) -> Verdict {
     return blocked(puzzle, :pagoda(weights))
   }
 
-  if early is some(:exhausted(positions)) { return :exhausted(positions) }
+  if early is some(:no_tally) { return :no_tally }
   match search.run(puzzle, to_spare()) {
     :solved(jumps) => solved(puzzle, jumps)
     :exhausted(positions) => :exhausted(positions)

@@ -4,7 +4,11 @@ test "every verdict agrees with the plain model" (seed: Seed) {
   puzzle = seed.puzzle()
   is_solvable = plain_reachable(puzzle.board, puzzle.start).has(puzzle.finish)
   verdict = decide(puzzle, 1 << 30, () => 1 << 30)
-  expect if is_solvable { verdict is :solved(_) } else { verdict is :blocked(_) | :exhausted(_) }
+  expect if is_solvable {
+    verdict is :solved(_)
+  } else {
+    verdict is :blocked(_) | :no_tally | :exhausted(_)
+  }
 }
 
 test "a puzzle that the shortcut misses is solved by the full search" {
@@ -25,6 +29,7 @@ test "the full search's verdicts agree too, unless it runs out of memory" (
     match decide(puzzle, 0, () => memory) {
       :solved(_) => expect is_solvable
       :blocked(_) | :exhausted(_) => expect not is_solvable
+      :no_tally => panic("the census ran with no memory")
       :undecided => expect memory == little
     }
   }
@@ -37,4 +42,10 @@ test "the full search solves symmetric puzzles that are too large for the plain 
     one_to_one(rectangle(4, 6), 2, 2),
   )
   expect decide(puzzle, 0, () => 1 << 30) is :solved(_)
+}
+
+test "a pagoda function comes before the census's verdict" {
+  puzzle = one_to_one(samples.diamond(), 7, 13)
+  expect shortcut.run(puzzle, 1 << 30) is some(:no_tally)
+  expect decide(puzzle, 1 << 30, () => 1 << 30) is :blocked(:pagoda(_))
 }

@@ -17,7 +17,6 @@ const least_breach = 0.005
 
 // `base` has no exit rules, which only hold for one middle. Each middle starts from a copy of it.
 pub type Census {
-  pub readonly positions: Int,
   waiting: Deque<Middle>,
   base: Relaxation,
   inquiry: Inquiry? = none,
@@ -49,16 +48,16 @@ pub fn Census.new(puzzle: Puzzle) -> Census {
     result.has_a_solution(puzzle.board)
   }
 
-  openings = opening.find(puzzle)
+  middles = opening.find(puzzle)
   var waiting = Deque<Middle>()
-  spec middles = openings.middles
-  for done, middle in take openings.middles {
-    invariant waiting.items() == middles[..done]
+  spec all = middles
+  for done, middle in take middles {
+    invariant waiting.items() == all[..done]
 
     waiting.push_back(middle)
   }
 
-  Census { positions: openings.positions, waiting, base: Relaxation(puzzle.board.jumps.size) }
+  Census { waiting, base: Relaxation(puzzle.board.jumps.size) }
 }
 
 // Goes on until it has found something, or used up `credit`, in the relaxation's units of work.
