@@ -1,20 +1,9 @@
 # Notes
 
 ## Open questions about the spec
-- **Is a finished search a proof?** The spec promises a short proof only "where it can find one".
-  When every sequence of jumps has been ruled out and there's no short proof, the answer is
-  "impossible", and it says that it rests on the search alone.
 - **Should the census name tallies when it didn't need any?** It begins by playing the few possible
   first and last jumps. Very seldom, those already come to a dead end, and leave no case to count. The
   census is still what ruled the puzzle out, so the answer names tallies, as its others do.
-- **May the finish be "one peg, anywhere"?** The spec says "a finish", so it's one exact position.
-- **How do parity classes prune a search?** No jump changes a position's class, so the class is
-  tested once, before the search, and rules out all of it or none.
-- **Should the smallest puzzles be solved however little memory there is?** If the limits leave
-  33 MB or less, the search gets none, and even a puzzle of one jump is undecided.
-- **Should a run watch the machine's memory as it goes?** It asks once, so several runs that start
-  together, each with a large `--memory`, can take more than there is. One may then be killed with
-  no answer, where the spec asks for "undecided".
 
 ## Rules that must always hold
 1. A solution can be played: each move is a legal jump that removes exactly one peg, and the last
@@ -29,6 +18,7 @@
 6. An "impossible" names what really ruled the puzzle out.
 
 ## Other rules
+- A finish is one exact position. It can't be "one peg, anywhere".
 - A puzzle whose start is its finish is solved in 0 jumps.
 - If several short proofs apply, the first of these is printed: counting pegs, no first jump, no
   last jump, a parity class, a pagoda function. Any of them comes before the census's answer or the
@@ -43,5 +33,7 @@
 - `--memory` is lowered to three fifths of what the machine or its limits leave, after 32 MB for the
   program itself. An undecided answer says if that happened. The first milliseconds of a search keep
   to the limits, but don't ask what the machine has free.
+- If the limits leave 33 MB or less, the search gets no memory, and even a puzzle of one jump is
+  undecided. Short proofs are still found.
 - Of a puzzle's solutions, any one may be printed, but always the same one for the same memory.
 - With the same memory, a puzzle gets the same answer on any number of cores.
