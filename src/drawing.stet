@@ -90,7 +90,6 @@ fn looks_drawn(comment: Str) -> Bool {
 fn is_blank(symbol: Char) -> Bool {
   claim result == is_blank_char(Int(symbol))
 
-  proof utf8_one(Int(symbol))
   "{symbol}".is_blank()
 }
 
