@@ -1,9 +1,7 @@
 # Notes
 
 ## Open questions about the spec
-- **Should the census name tallies when it didn't need any?** It begins by playing the few possible
-  first and last jumps. Very seldom, those already come to a dead end, and leave no case to count. The
-  census is still what ruled the puzzle out, so the answer names tallies, as its others do.
+None.
 
 ## Rules that must always hold
 1. A solution can be played: each move is a legal jump that removes exactly one peg, and the last
@@ -16,6 +14,10 @@
    never gets a verdict if a comment below the line `start` has nothing but `#`, `o`, `.` and white
    space.
 6. An "impossible" names what really ruled the puzzle out.
+7. In a survey, each mark is in the right hole, and gives the answer and the reason that its puzzle
+   gets alone, with the same memory.
+8. A survey leaves nothing out: when both options are `each`, every hole has a map, or really is
+   alike to one that has.
 
 ## Other rules
 - A finish is one exact position. It can't be "one peg, anywhere".
@@ -23,6 +25,7 @@
 - If several short proofs apply, the first of these is printed: counting pegs, no first jump, no
   last jump, a parity class, a pagoda function. Any of them comes before the census's answer or the
   full search's.
+- The census's answer always names tallies, even if its first and last jumps left it none to count.
 - With little memory, the census may not run or finish, so the same puzzle can be ruled out by the full
   search instead, and its answer then says so.
 - A blank line inside a drawing is a row with no holes, so no peg crosses it. A line that only has a
@@ -37,3 +40,8 @@
   undecided. Short proofs are still found.
 - Of a puzzle's solutions, any one may be printed, but always the same one for the same memory.
 - With the same memory, a puzzle gets the same answer on any number of cores.
+- A hole's number is written in digits alone. A mistake in the drawing is reported before a hole that
+  the board lacks, and `--empty`'s hole before `--last`'s.
+- A survey's legend counts the marks in the printed maps, so a map that alike holes share counts once.
+- A survey needs about as much memory as its hardest puzzle, and no more time than its puzzles take
+  one by one.
