@@ -24,10 +24,13 @@ data Line { number: Int, text: Str }
 // A hole, as it was drawn.
 data Mark { place: Place, has_peg: Bool }
 
-pub fn parse(file: Str) -> Puzzle {
+// A caller that has a finish of its own can let the file leave that out, and then gets one with no
+// pegs.
+pub fn parse(file: Str, needs_finish: Bool = true) -> Puzzle {
   // The puzzle is the one that was drawn.
   claim if succeeds {
-    is_drawn_in(lines_of(file), result) and is_tidy(result.board.grid, result.board.places)
+    is_drawn_in(lines_of(file), needs_finish, result)
+      and is_tidy(result.board.grid, result.board.places)
   }
 
   // No comment that was left out of it could have been meant as part of a row.
@@ -56,17 +59,21 @@ pub fn parse(file: Str) -> Puzzle {
     fail Error { line: lines[start_at].number, problem: :no_start }
   }
 
-  finish_at = lines.find_where(line => line.text.trim() == "finish")
-    else fail Error { line: last_line, problem: :no_finish }
+  finish_at = lines.find_where(line => line.text.trim() == "finish") else lines.size
+  has_finish = finish_at < lines.size
+  if needs_finish and not has_finish { fail Error { line: last_line, problem: :no_finish } }
   start = read_marks(grid, lines[start_at].number, lines[start_at + 1..finish_at])
-  finish = read_marks(grid, lines[finish_at].number, lines[finish_at + 1..])
   places = start.map(mark => mark.place)
-  if finish.map(mark => mark.place) != places {
+  var puzzle = Puzzle { board: Board(grid, places), start: pegs_of(start), finish: 0 }
+  proof marks_show_pegs(lines[start_at + 1..finish_at], start, puzzle.board.places, puzzle.start)
+  if not has_finish { return puzzle }
+
+  finish = read_marks(grid, lines[finish_at].number, lines[finish_at + 1..])
+  if finish.map(mark => mark.place) != puzzle.board.places {
     fail Error { line: lines[finish_at].number, problem: :different_holes }
   }
 
-  puzzle = Puzzle { board: Board(grid, places), start: pegs_of(start), finish: pegs_of(finish) }
-  proof marks_show_pegs(lines[start_at + 1..finish_at], start, puzzle.board.places, puzzle.start)
+  puzzle.finish = pegs_of(finish)
   proof marks_show_pegs(lines[finish_at + 1..], finish, puzzle.board.places, puzzle.finish)
   puzzle
 }
@@ -188,11 +195,15 @@ fn pegs_of(marks: [Mark]) -> Holes {
 }
 
 // Whether the file has the grid's name, "start", a drawing, "finish" and another drawing, with
-// nothing else but blank lines, and those show this puzzle.
-spec fn is_drawn_in(lines: [Line], puzzle: Puzzle) -> Bool {
+// nothing else but blank lines, and those show this puzzle. If it needs no finish, it may end after
+// the first drawing.
+spec fn is_drawn_in(lines: [Line], needs_finish: Bool, puzzle: Puzzle) -> Bool {
   any grid_at in 0..lines.size {
     any start_at in 0..lines.size {
-      any finish_at in 0..lines.size { has_sections(lines, grid_at, start_at, finish_at, puzzle) }
+      any finish_at in 0..=lines.size {
+        has_sections(lines, grid_at, start_at, finish_at, puzzle)
+          and (finish_at < lines.size or not needs_finish)
+      }
     }
   }
 }
@@ -204,15 +215,17 @@ spec fn has_sections(
   finish_at: Int,
   puzzle: Puzzle,
 ) -> Bool {
-  0 <= grid_at < start_at < finish_at < lines.size
+  0 <= grid_at < start_at < finish_at <= lines.size
     and are_blank(lines[..grid_at])
     and lines[grid_at].text.trim()
       == (if puzzle.board.grid is :square { "square" } else { "triangular" })
     and are_blank(lines[grid_at + 1..start_at])
     and lines[start_at].text.trim() == "start"
     and shows(lines[start_at + 1..finish_at], puzzle.board.places, puzzle.start)
-    and lines[finish_at].text.trim() == "finish"
-    and shows(lines[finish_at + 1..], puzzle.board.places, puzzle.finish)
+    and if finish_at < lines.size {
+      lines[finish_at].text.trim() == "finish"
+        and shows(lines[finish_at + 1..], puzzle.board.places, puzzle.finish)
+    }
 }
 
 spec fn is_row(line: Str) -> Bool {

@@ -3,8 +3,8 @@ import ./samples { file_of }
 const english: Str = embed "../puzzles/english.txt"
 const triangle: Str = embed "../puzzles/triangle.txt"
 
-fn problem_in(file: Str) -> (Int, Problem)? {
-  _ = parse(file) catch e { return (e.line, e.problem) }
+fn problem_in(file: Str, needs_finish: Bool = true) -> (Int, Problem)? {
+  _ = parse(file, needs_finish) catch e { return (e.line, e.problem) }
   none
 }
 
@@ -36,6 +36,25 @@ test "an unclear drawing is refused" {
   expect problem_in("triangular\nstart\no o\no o\nfinish\no") == (4, :off_triangular)
   expect problem_in("square\nstart\no\nfinish\n") == (4, :no_holes)
   expect problem_in("square\nstart\no o\nfinish\no\no") == (4, :different_holes)
+}
+
+test "a finish that isn't needed may be left out" {
+  expect parse("square\nstart\no o .{each("", "\n", "\n\n# the end\n")}", needs_finish: false)
+    == parse("square\nstart\no o .\nfinish\n. . .")
+}
+
+test "a finish that isn't needed is still checked if it's there" {
+  expect parse(triangle, needs_finish: false) == parse(triangle)
+  for (drawings, expected) in [
+    ("", (2, Problem.no_holes)),
+    ("o\nfinish\n", (4, :no_holes)),
+    ("o\nfinish\n. o", (4, :different_holes)),
+    ("o\nfinish\nx", (5, :unknown_symbol)),
+    ("o\nfinsh\n.", (4, :unknown_symbol)),
+    ("o # o", (3, :unclear_comment)),
+  ] {
+    expect problem_in("square\nstart\n{drawings}", needs_finish: false) == expected
+  }
 }
 
 test "below start, a comment needs more than #, o, periods and white space" {
@@ -80,5 +99,5 @@ test "a damaged file is read or refused, without a panic" (position: u16, new_by
   var file = copy triangle.bytes
   index = Int(position) % file.size
   if new_byte is some(byte) { file[index] = byte } else { file.truncate(index) }
-  _ = problem_in(file.utf8_lossy())
+  _ = problem_in(file.utf8_lossy(), needs_finish: each(true, false))
 }
