@@ -1,9 +1,11 @@
-// pegjump [--memory MB] [FILE]
+// pegjump [--memory MB] [--empty N] [--last N] [FILE]
 //
 // Reads a peg-jumping puzzle, and prints its solution or the reason that it has none.
 import cli
 import io
-import ./board { Jump, leads }
+import system
+import ./board { Jump, Puzzle, leads }
+import ./choice { Choice }
 import ./drawing
 import ./memory { Megabytes, max_file_kilobytes }
 import ./obstacle { is_impossible }
@@ -25,33 +27,36 @@ table exit_code(verdict: Verdict) -> u8 {
 data Options {
   file: cli.FileOrDash?,
   memory: Megabytes = 1024,  // how many megabytes of positions the search may keep
+  empty: Choice?,            // start with a peg in every hole but N
+  last: Choice?,             // finish with one peg, in hole N
 }
 
-Options is cli.Cli { file as "FILE", memory as "-m --memory MB" }
+Options is cli.Cli {
+  file as "FILE", memory as "-m --memory MB", empty as "--empty N", last as "--last N"
+}
 
 fn main() -> u8 {
-  // What's printed is the solver's verdict, on the puzzle in the file that was read.
-  claim before drawing.parse(text) {
-    last io.Reader.read_all returned file and text == file.utf8_lossy()
+  // What's answered is the puzzle in the file that was read, as the options change it.
+  claim before drawing.parse(text, needs_finish) {
+    last io.Reader.read_all returned file
+      and text == file.utf8_lossy()
+      and last cli.read<Options> returned options
+      and needs_finish == (options.last is none)
   }
 
-  claim before solver.decide(puzzle) { last drawing.parse returned drawn and puzzle == drawn }
-  claim before io.write_stdout(output) {
-    last solver.decide(puzzle) returned verdict and report.states(output, puzzle, verdict)
+  claim before answer(puzzle, requested) {
+    last cli.read<Options> returned options
+      and last drawing.parse returned drawn
+      and last choice.apply(drawn, options.empty, options.last) returned chosen
+      and puzzle == chosen
+      and requested == options.memory
   }
 
-  claim io.write_stdout.calls.size <= 1
-  claim not solver.decide called or io.write_stdout returned _ or result == exit_trouble
-  claim never uses Stdout except [io.write_stdout, cli.read, cli.report]
-
-  // The exit code is true too.
-  claim every drawing.parse returned puzzle {
-    (result != 0
-        or any jumps: List<Jump> { leads(puzzle.board, puzzle.start, jumps, puzzle.finish) })
-      and (result != 1 or is_impossible(puzzle))
-  }
-
-  claim if search.run returned :out_of_memory { result == 3 or result == exit_trouble }
+  // Nothing else is printed, and the exit code is the answer's.
+  claim answer.calls.size <= 1
+  claim never uses Stdout except [answer, cli.read, cli.report]
+  claim every answer returned code { result == code }
+  claim not drawing.parse returned _ or answer called or result == exit_trouble
 
   options = cli.read<Options>("pegjump") catch e { return cli.report(e) }
   file = io.reader_or_stdin(options.file?.path()).read_all(max_file_kilobytes << 10) catch e {
@@ -62,20 +67,46 @@ fn main() -> u8 {
     return io.report(exit_trouble, "pegjump: {e}")
   }
 
-  puzzle = drawing.parse(file.utf8_lossy()) catch e {
+  drawn = drawing.parse(file.utf8_lossy(), needs_finish: options.last is none) catch e {
     return io.report(exit_trouble, "pegjump: line {e.line}: {e.problem.message}")
   }
 
-  var allowed = memory.within_limit(options.memory)
+  puzzle = choice.apply(drawn, options.empty, options.last) catch e {
+    return io.report(
+      exit_trouble,
+      "pegjump: the board has no hole {system.unquoted_line(e.digits)}",
+    )
+  }
+
+  answer(puzzle, options.memory)
+}
+
+fn answer(puzzle: Puzzle, requested: Megabytes) -> u8 {
+  proved require drawing.is_tidy(puzzle.board.grid, puzzle.board.places)
+
+  // What's printed is the solver's verdict on this puzzle.
+  claim before solver.decide(decided) { decided == puzzle }
+  claim before io.write_stdout(output) {
+    last solver.decide returned verdict and report.states(output, puzzle, verdict)
+  }
+
+  claim io.write_stdout.calls.size <= 1
+  claim io.write_stdout returned _ or result == exit_trouble
+  claim never uses Stdout except [io.write_stdout]
+
+  // The exit code is true too.
+  claim result != 0
+    or any jumps: List<Jump> { leads(puzzle.board, puzzle.start, jumps, puzzle.finish) }
+  claim result != 1 or is_impossible(puzzle)
+  claim if search.run returned :out_of_memory { result == 3 or result == exit_trouble }
+
+  var allowed = memory.within_limit(requested)
   verdict = solver.decide(puzzle, allowed << 20, () => {
     allowed = memory.within_machine(allowed)
     allowed << 20
   })
 
-  io.write_stdout(report.text(puzzle, verdict, report.Memory {
-    requested: options.memory,
-    allowed,
-  })) catch e {
+  io.write_stdout(report.text(puzzle, verdict, report.Memory { requested, allowed })) catch e {
     return io.report(exit_trouble, "pegjump: the output is incomplete: {e}")
   }
 

@@ -251,3 +251,74 @@ test "the full search's answers are printed" with scenarios {
     }
   })
 }
+
+const full_triangle = "triangular\nstart\n    o\n   o o\n  o o o\n o o o o\no o o o o\n"
+
+test "--empty and --last stand in for the drawn pegs" with scenarios {
+  with_tool(() => {
+    expect run_command("--empty 2 --last 3", input: "square\nstart\n. o . .\n") == printed(0, [
+      "Solved in 2 jumps. The holes are numbered like this:",
+      "",
+      "  1 2 3 4",
+      "",
+      " 1. 4 over 3 to 2",
+      " 2. 1 over 2 to 3",
+    ])
+  })
+}
+
+test "a puzzle from the options gets the answer that it gets when it's drawn" with scenarios {
+  with_tool(() => {
+    for (board, vacancy, survivor) in [
+      (samples.triangle(5), 1, 13),
+      (samples.triangle(5), 5, 1),
+      (samples.triangle(5), 15, 2),
+      (samples.rectangle(1, 1), 1, 1),
+      (samples.rectangle(1, 2), 1, 2),
+      (samples.rectangle(8, 8), 64, 64),
+    ] {
+      puzzle = samples.one_to_one(board, vacancy, survivor)
+      expected = run_command("", input: samples.file_of(puzzle))
+      for (arguments, drawn) in [
+        ("--empty {vacancy}", Puzzle { ..puzzle, start: 1 }),
+        ("--last {survivor}", Puzzle { ..puzzle, finish: puzzle.start }),
+        ("--last {survivor} --empty {vacancy}", Puzzle { board, start: 0, finish: 0 }),
+      ] {
+        expect run_command(arguments, input: samples.file_of(drawn)) == expected
+      }
+    }
+  })
+}
+
+fn refused(message: Str) -> CommandResult {
+  CommandResult { exit_code: 2, stderr: "pegjump: {message}\n" }
+}
+
+test "a hole that the board lacks is refused" with scenarios {
+  with_tool(() => {
+    for number in ["0", "16", "65", "99999999999999999999999"] {
+      for arguments in ["--last {number}", "--empty {number} --last 17"] {
+        expect run_command(arguments, input: full_triangle)
+          == refused("the board has no hole {number}")
+      }
+    }
+  })
+}
+
+test "a value that names no hole is refused" with scenarios {
+  with_tool(() => {
+    for value in ["", "''", "-1", "+1", "1.5", "1,2", "all", "Each"] {
+      for option in ["--empty", "--last"] {
+        ran = run_command("row.txt {option} {value}")
+        expect ran.exit_code == 2 and ran.stdout.is_empty() and ran.stderr.contains(option)
+      }
+    }
+  })
+}
+
+test "only --last lets a file leave out its finish" with scenarios {
+  with_tool(() => {
+    expect run_command("--empty 1", input: full_triangle)
+      == refused("line 7: expected \"finish\", and then a drawing")
+  })
+}
