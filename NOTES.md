@@ -45,3 +45,5 @@ None.
 - A survey's legend counts the marks in the printed maps, so a map that alike holes share counts once.
 - A survey needs about as much memory as its hardest puzzle, and no more time than its puzzles take
   one by one.
+- A survey asks what the machine has free once, as it begins, so all of its puzzles get the same
+  memory.

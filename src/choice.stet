@@ -1,20 +1,22 @@
 // What --empty and --last choose, in place of a drawn start or finish.
 import ./board { Board, Hole, Puzzle, only }
 
-// A hole's number, counted from 1 as in a key. It's kept as it was typed, so that one of any length
-// can be named in a message.
-pub type Choice = number(digits: Text)
+// A hole's number is counted from 1, as in a key. It's kept as it was typed, so that one of any
+// length can be named in a message.
+pub type Choice = each | number(digits: Text)
 
 pub Choice is Shown, FromText {
-  misfit = "must be a hole's number"
+  misfit = "must be a hole's number, or each"
 
   fn text(self) -> Text {
     match self {
+      :each => "each"
       :number(digits) => digits
     }
   }
 
   fn read(text: Str) -> Choice? {
+    if text == "each" { return :each }
     if text.is_empty() or not text.bytes.all(byte => byte.is_digit()) { return none }
     :number(text)
   }
@@ -22,6 +24,7 @@ pub Choice is Shown, FromText {
 
 pub data NoHole { digits: Text }
 
+// An option that's `each` is left to the survey.
 pub fn apply(drawn: Puzzle, empty: Choice?, last: Choice?) -> Puzzle {
   var puzzle = drawn
   if empty is some(:number(digits)) { puzzle = with_empty(puzzle, find_hole(drawn.board, digits)) }

@@ -1,6 +1,7 @@
 // pegjump [--memory MB] [--empty N] [--last N] [FILE]
 //
-// Reads a peg-jumping puzzle, and prints its solution or the reason that it has none.
+// Reads a peg-jumping puzzle, and prints its solution or the reason that it has none. A survey
+// tries each hole as the empty one or the last peg's, and prints maps of the answers.
 import cli
 import io
 import system
@@ -12,6 +13,7 @@ import ./obstacle { is_impossible }
 import ./report
 import ./search
 import ./solver { Verdict }
+import ./survey { Budget, Mark, Question }
 
 const exit_trouble = 2
 
@@ -21,14 +23,19 @@ table exit_code(verdict: Verdict) -> u8 {
   :undecided                                => 3
 }
 
+fn survey_exit_code(marks: [Mark]) -> u8 {
+  if marks.has(:solved) { 0 } else if marks.has(:undecided) { 3 } else { 1 }
+}
+
 // Solves the peg-jumping puzzle that's drawn in FILE or on standard input, or shows that it's
 // impossible. Exits with 0 if it's solved, 1 if it's impossible, 2 for bad input and 3 if it's
+// undecided. A survey exits with 0 if any of its puzzles is solved, else with 3 if any is
 // undecided.
 data Options {
   file: cli.FileOrDash?,
   memory: Megabytes = 1024,  // how many megabytes of positions the search may keep
-  empty: Choice?,            // start with a peg in every hole but N
-  last: Choice?,             // finish with one peg, in hole N
+  empty: Choice?,            // start with a peg in every hole but N, or survey them all with `each`
+  last: Choice?,             // finish with one peg, in hole N, or survey them all with `each`
 }
 
 Options is cli.Cli {
@@ -54,9 +61,12 @@ fn main() -> u8 {
 
   // Nothing else is printed, and the exit code is the answer's.
   claim answer.calls.size <= 1
-  claim never uses Stdout except [answer, cli.read, cli.report]
+  claim never uses Stdout except [answer, print_survey, cli.read, cli.report]
   claim every answer returned code { result == code }
-  claim not drawing.parse returned _ or answer called or result == exit_trouble
+  claim not drawing.parse returned _
+    or answer called
+    or print_survey called
+    or result == exit_trouble
 
   options = cli.read<Options>("pegjump") catch e { return cli.report(e) }
   file = io.reader_or_stdin(options.file?.path()).read_all(max_file_kilobytes << 10) catch e {
@@ -78,7 +88,17 @@ fn main() -> u8 {
     )
   }
 
-  answer(puzzle, options.memory)
+  questions: List<Question> = match (options.empty, options.last) {
+    (some(:each), _) => [:which_empty]
+    (_, some(:each)) => [:which_last]
+    else => return answer(puzzle, options.memory)
+  }
+
+  print_survey(puzzle, questions, options.memory) catch e { report_lost_output(e) }
+}
+
+fn report_lost_output(problem: io.Error) -> u8 {
+  io.report(exit_trouble, "pegjump: the output is incomplete: {problem}")
 }
 
 fn answer(puzzle: Puzzle, requested: Megabytes) -> u8 {
@@ -107,8 +127,28 @@ fn answer(puzzle: Puzzle, requested: Megabytes) -> u8 {
   })
 
   io.write_stdout(report.text(puzzle, verdict, report.Memory { requested, allowed })) catch e {
-    return io.report(exit_trouble, "pegjump: the output is incomplete: {e}")
+    return report_lost_output(e)
   }
 
   exit_code(verdict)
+}
+
+// A hard board can take minutes, so each part is printed as soon as it's known.
+fn print_survey(puzzle: Puzzle, questions: [Question], requested: Megabytes) -> u8 {
+  proved require drawing.is_tidy(puzzle.board.grid, puzzle.board.places)
+
+  // The machine is only asked now. The allocator keeps what a search has freed, for the next one to
+  // use, and the machine would count that as taken.
+  allowed = memory.within_limit(requested)
+  budget = Budget { shortcut: allowed, search: memory.within_machine(allowed) }
+  io.write_stdout(report.key(puzzle.board))
+  var printed = List<Mark>()
+  for question in questions {
+    marks = question.marks(puzzle, budget)
+    io.write_stdout(report.map(puzzle.board, question, marks))
+    printed.extend(marks)
+  }
+
+  io.write_stdout(report.legend(printed))
+  survey_exit_code(printed)
 }

@@ -297,7 +297,12 @@ fn refused(message: Str) -> CommandResult {
 test "a hole that the board lacks is refused" with scenarios {
   with_tool(() => {
     for number in ["0", "16", "65", "99999999999999999999999"] {
-      for arguments in ["--last {number}", "--empty {number} --last 17"] {
+      for arguments in [
+        "--last {number}",
+        "--empty {number} --last 17",
+        "--empty each --last {number}",
+        "--empty {number} --last each",
+      ] {
         expect run_command(arguments, input: full_triangle)
           == refused("the board has no hole {number}")
       }
@@ -318,7 +323,132 @@ test "a value that names no hole is refused" with scenarios {
 
 test "only --last lets a file leave out its finish" with scenarios {
   with_tool(() => {
-    expect run_command("--empty 1", input: full_triangle)
-      == refused("line 7: expected \"finish\", and then a drawing")
+    for value in ["1", "each"] {
+      expect run_command("--empty {value}", input: full_triangle)
+        == refused("line 7: expected \"finish\", and then a drawing")
+    }
+
+    expect run_command("--last each", input: "square\nstart\no o .\nfinish\n. . o .\n")
+      == refused("line 4: the finish has to have the same holes as the start")
   })
+}
+
+test "--last each maps where the drawn start can end" with scenarios {
+  with_tool(() => {
+    file = """
+      square
+      start
+          . . .
+          . o .
+      . . o o o . .
+      . . . o . . .
+      . . . o . . .
+          . . .
+          . . .
+      finish
+          o o o
+          . . .
+      . . . . . . .
+      . . . . . . .
+      . . . . . . .
+          . . .
+          . . .
+
+      """
+    stdout = """
+      The holes are numbered like this:
+
+                 1   2   3
+                 4   5   6
+         7   8   9  10  11  12  13
+        14  15  16  17  18  19  20
+        21  22  23  24  25  26  27
+                28  29  30
+                31  32  33
+
+      Where the last peg can end:
+
+            . o .
+            . . .
+        . . . . . . .
+        p . . o . . p
+        . . . . . . .
+            . . .
+            . p .
+
+      o 2 solved
+      . 28 impossible, by a parity class
+      p 3 impossible, by a pagoda function
+
+      """
+    expect run_command("--last each", input: file) == CommandResult { exit_code: 0, stdout }
+  })
+}
+
+test "--empty each maps which starts reach the drawn finish" with scenarios {
+  with_tool(() => {
+    file = """
+      square
+      start
+      . . . .
+      . . . .
+      . . . .
+      finish
+      o o o .
+      . . . .
+      . o o .
+
+      """
+    stdout = """
+      The holes are numbered like this:
+
+         1   2   3   4
+         5   6   7   8
+         9  10  11  12
+
+      Which hole can be empty at the start:
+
+        . . . .
+        . . . .
+        p . . s
+
+      . 10 impossible, by a parity class
+      p 1 impossible, by a pagoda function
+      s 1 impossible, by a complete search
+
+      """
+    expect run_command("--empty each", input: file) == CommandResult { exit_code: 1, stdout }
+  })
+}
+
+test "an undecided puzzle doesn't stop a survey, which exits with 3" with scenarios {
+  with_tool(() => {
+    stdout = """
+      The holes are numbered like this:
+
+                 1
+               2   3
+             4   5   6
+           7   8   9  10
+        11  12  13  14  15
+
+      Where the last peg can end:
+
+            ?
+           . .
+          . ? .
+         ? . . ?
+        . . ? . .
+
+      . 10 impossible, by a parity class
+      ? 5 undecided, out of memory
+
+      """
+    expect run_command("--memory 0 --empty 5 --last each", input: full_triangle)
+      == CommandResult { exit_code: 3, stdout }
+  })
+}
+
+test "a survey exits with 0 if any puzzle is solved, even if others are undecided" {
+  expect survey_exit_code([:undecided, :solved, :parity]) == 0
 }

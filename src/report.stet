@@ -1,9 +1,10 @@
-// Words a verdict, with all that a reader needs to check it.
+// Words a verdict, with all that a reader needs to check it, or the parts of a survey.
 import ./board { Board, Jump, Puzzle, total }
 import ./drawing { is_tidy }
 import ./obstacle { Obstacle, weigh }
 import ./picture { draw, is_picture }
 import ./solver { Verdict }
+import ./survey { Mark, Question }
 
 // In megabytes.
 pub data Memory { requested: Int, allowed: Int }
@@ -46,10 +47,16 @@ fn solution(board: Board, jumps: [Jump]) -> Text {
   claim states_solution(result, board, jumps)
 
   if jumps.is_empty() { return "Solved in 0 jumps: the start is the finish.\n" }
-  key = draw(board, List.filled_by(board.size(), hole => "{hole + 1}"))
-  prove is_picture(key, board.places, numbers_for(board))
   count = jumps.size.with_noun("jump", "jumps")
-  "Solved in {count}. The holes are numbered like this:\n\n{key}\n{list(jumps)}"
+  "Solved in {count}. {key(board)}\n{list(jumps)}"
+}
+
+pub fn key(board: Board) -> Text {
+  proved require is_tidy(board.grid, board.places)
+
+  numbers = draw(board, List.filled_by(board.size(), hole => "{hole + 1}"))
+  prove is_picture(numbers, board.places, numbers_for(board))
+  "The holes are numbered like this:\n\n{numbers}"
 }
 
 fn list(jumps: [Jump]) -> Text {
@@ -104,6 +111,33 @@ fn impossibility(puzzle: Puzzle, found: Obstacle) -> Text {
   }
 }
 
+// A map and the legend each begin with the blank line that sets them apart.
+pub fn map(board: Board, question: Question, marks: [Mark]) -> Text {
+  require marks.size == board.size()
+  proved require is_tidy(board.grid, board.places)
+
+  "\n{heading(question)}:\n\n{draw(board, marks.map(mark => "{mark.symbol}"))}"
+}
+
+fn heading(question: Question) -> Text {
+  match question {
+    :which_empty => "Which hole can be empty at the start"
+    :which_last => "Where the last peg can end"
+  }
+}
+
+pub fn legend(marks: [Mark]) -> Text {
+  var out = "\n"
+  for kind in Mark.all {
+    count = marks.count(mark => mark == kind)
+    if count > 0 {
+      out.add("{kind.symbol} {count.with_commas()} {kind.words}\n")
+    }
+  }
+
+  out
+}
+
 // Whether the text gives this verdict, with the very jumps or weights that were checked.
 pub spec fn states(text: [u8], puzzle: Puzzle, verdict: Verdict) -> Bool {
   match verdict {
@@ -121,9 +155,9 @@ pub spec fn states(text: [u8], puzzle: Puzzle, verdict: Verdict) -> Bool {
 
 spec fn states_solution(text: [u8], board: Board, jumps: [Jump]) -> Bool {
   text.starts_with("Solved in " + decimal_with_commas(jumps.size) + " jump")
-    and (jumps.is_empty() or any key: Text {
-      is_picture(key, board.places, numbers_for(board))
-        and text.ends_with("this:\n\n{key}\n" + listing(jumps))
+    and (jumps.is_empty() or any numbers: Text {
+      is_picture(numbers, board.places, numbers_for(board))
+        and text.ends_with("this:\n\n{numbers}\n" + listing(jumps))
     })
 }
 
