@@ -89,6 +89,7 @@ fn main() -> u8 {
   }
 
   questions: List<Question> = match (options.empty, options.last) {
+    (some(:each), some(:each)) => survey.all_questions(puzzle.board)
     (some(:each), _) => [:which_empty]
     (_, some(:each)) => [:which_last]
     else => return answer(puzzle, options.memory)

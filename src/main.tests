@@ -452,3 +452,166 @@ test "an undecided puzzle doesn't stop a survey, which exits with 3" with scenar
 test "a survey exits with 0 if any puzzle is solved, even if others are undecided" {
   expect survey_exit_code([:undecided, :solved, :parity]) == 0
 }
+
+test "with both options each, alike holes share a map" with scenarios {
+  with_tool(() => {
+    write_file("triangle.txt", full_triangle)
+    stdout = """
+      The holes are numbered like this:
+
+                 1
+               2   3
+             4   5   6
+           7   8   9  10
+        11  12  13  14  15
+
+      Where the last peg can end, with hole 1 empty (alike: 11 15):
+
+            o
+           . .
+          . s .
+         o . . o
+        . . o . .
+
+      Where the last peg can end, with hole 2 empty (alike: 3 7 10 12 14):
+
+            .
+           o .
+          . . o
+         . s . .
+        o . . o .
+
+      Where the last peg can end, with hole 4 empty (alike: 6 13):
+
+            .
+           . o
+          o . .
+         . . o .
+        . o . . o
+
+      Where the last peg can end, with hole 5 empty (alike: 8 9):
+
+            s
+           . .
+          . s .
+         s . . s
+        . . o . .
+
+      o 14 solved
+      . 40 impossible, by a parity class
+      s 6 impossible, by a complete search
+
+      """
+    expect run_command("--empty each --last each triangle.txt")
+      == CommandResult { exit_code: 0, stdout }
+  })
+}
+
+test "a board with one mirror has a map for each pair, and for each hole on the mirror"
+    with scenarios {
+  with_tool(() => {
+    file = """
+      square
+      start
+        o   o
+        o o o
+        o o o
+      o o o o o
+
+      """
+    stdout = """
+      The holes are numbered like this:
+
+             1       2
+             3   4   5
+             6   7   8
+         9  10  11  12  13
+
+      Where the last peg can end, with hole 1 empty (alike: 2):
+
+          s   .
+          . . .
+          . j .
+        . s . . s
+
+      Where the last peg can end, with hole 3 empty (alike: 5):
+
+          .   .
+          p . .
+          . j .
+        . . . . .
+
+      Where the last peg can end, with hole 4 empty:
+
+          .   .
+          . s .
+          . j .
+        . . . . .
+
+      Where the last peg can end, with hole 6 empty (alike: 8):
+
+          .   .
+          . . .
+          s j .
+        . . . . .
+
+      Where the last peg can end, with hole 7 empty:
+
+          j   j
+          j j j
+          j j j
+        j j j j j
+
+      Where the last peg can end, with hole 9 empty (alike: 13):
+
+          .   s
+          . . .
+          . j .
+        s . . s .
+
+      Where the last peg can end, with hole 10 empty (alike: 12):
+
+          s   .
+          . . .
+          . j .
+        . p . . s
+
+      Where the last peg can end, with hole 11 empty:
+
+          .   .
+          . . .
+          . j .
+        . . o . .
+
+      o 1 solved
+      j 20 impossible, with no first or last jump
+      . 71 impossible, by a parity class
+      p 2 impossible, by a pagoda function
+      s 10 impossible, by a complete search
+
+      """
+    expect run_command("--last each --empty each", input: file)
+      == CommandResult { exit_code: 0, stdout }
+  })
+}
+
+test "a survey of a row of four, whose drawn pegs don't matter" with scenarios {
+  with_tool(() => {
+    expect run_command("--empty each --last each row.txt") == printed(0, [
+      "The holes are numbered like this:",
+      "",
+      "  1 2 3 4",
+      "",
+      "Where the last peg can end, with hole 1 empty (alike: 4):",
+      "",
+      "  . . . .",
+      "",
+      "Where the last peg can end, with hole 2 empty (alike: 3):",
+      "",
+      "  . . o .",
+      "",
+      "o 1 solved",
+      ". 7 impossible, by a parity class",
+    ])
+  })
+}

@@ -123,6 +123,11 @@ fn heading(question: Question) -> Text {
   match question {
     :which_empty => "Which hole can be empty at the start"
     :which_last => "Where the last peg can end"
+    :which_last_with(empty, alike) => {
+      others = alike.map(hole => "{hole + 1}").join(" ")
+      aside = if alike.is_empty() { "" } else { " (alike: {others})" }
+      "Where the last peg can end, with hole {empty + 1} empty{aside}"
+    }
   }
 }
 

@@ -1,8 +1,9 @@
 // Tries each hole of a board in turn, and keeps a mark for each answer.
-import ./board { Hole, Puzzle }
+import ./board { Board, Hole, Puzzle }
 import ./choice { with_empty, with_last }
 import ./memory { Megabytes }
 import ./solver { Verdict }
+import ./symmetry
 
 // These are in the legend's order.
 pub table Mark | symbol: Str | words: Str {
@@ -26,16 +27,39 @@ pub table mark_of(verdict: Verdict) -> Mark {
 }
 
 // What one map answers.
-pub type Question = which_empty | which_last
+pub type Question =
+  | which_empty
+  | which_last
+  | which_last_with(empty: Hole, alike: List<Hole>)  // the holes in `alike` share this map
 
 // What each puzzle may keep, in the shortcut and in the full search.
 pub data Budget { shortcut: Megabytes, search: Megabytes }
+
+// Asks where the last peg can end for each empty hole, but only for the lowest of those that are
+// alike.
+pub fn all_questions(board: Board) -> List<Question> {
+  symmetries = symmetry.find(Puzzle { board, start: 0, finish: 0 })
+  var questions = List<Question>(), covered = Set<Hole>()
+  for empty in 0..board.size() {
+    if covered.has(empty) { continue }
+    var alike = List<Hole>()
+    for other in empty + 1..board.size() {
+      if symmetries.any(images => images[empty] == other) { alike.push(other) }
+    }
+
+    covered.extend(alike)
+    questions.push(:which_last_with(empty, alike))
+  }
+
+  questions
+}
 
 // Returns the puzzle whose mark goes in this hole.
 pub fn Question.puzzle_at(self, puzzle: Puzzle, hole: Hole) -> Puzzle {
   match self {
     :which_empty => with_empty(puzzle, hole)
     :which_last => with_last(puzzle, hole)
+    :which_last_with(empty, _) => with_last(with_empty(puzzle, empty), hole)
   }
 }
 

@@ -1,0 +1,44 @@
+import ./board { Grid }
+import ./samples { Seed, drawn, english, one_to_one, plain_reachable }
+
+// Lists the holes that share each map, numbered as they're printed.
+fn groups_of(board: Board) -> List<List<Int>> {
+  all_questions(board).map(question => {
+    :which_last_with(empty, alike) = question else panic("a map has no empty hole")
+    ([empty] + alike).map(hole => hole + 1)
+  })
+}
+
+test "holes are alike by turning or by mirroring, on the board's own grid" {
+  for (grid, rows, expected) in [
+    (Grid.square, "o", "[[1]]"),
+    (:square, "o o o/o", "[[1], [2], [3], [4]]"),
+    (:square, "o o/  o o", "[[1, 4], [2, 3]]"),
+    (:square, "o o o/o/o", "[[1], [2, 4], [3, 5]]"),
+    (:square, "  o/  o o o/o o o/    o", "[[1, 4, 5, 8], [2, 3, 6, 7]]"),
+    (:square, "o   o//o   o", "[[1, 2, 3, 4]]"),
+    (:square, "o o//o o/o o", "[[1, 2], [3, 4], [5, 6]]"),
+    (:triangular, "o o/ o o", "[[1, 4], [2, 3]]"),
+    (:triangular, " o o/o o o/ o o", "[[1, 2, 3, 5, 6, 7], [4]]"),
+  ] {
+    expect "{groups_of(drawn(grid, rows, rows).board)}" == expected
+  }
+
+  expect groups_of(english()).map(group => group[0]) == [1, 2, 4, 5, 9, 10, 17]
+}
+
+test "each hole is in one map's heading, with those that it's alike to" (seed: Seed) {
+  board = seed.puzzle().board
+  groups = groups_of(board)
+  expect groups.flat_map(group => group).sorted() == List.filled_by(board.size(), hole => hole + 1)
+
+  // Holes that share a map have as many places for the last peg.
+  for group in groups {
+    counts = group.map(vacancy => {
+      start = one_to_one(board, vacancy, 1).start
+      plain_reachable(board, start).count(pegs => pegs.count_ones() == 1)
+    })
+
+    expect counts.all(count => count == counts[0])
+  }
+}
