@@ -73,11 +73,15 @@ def is_true(reason, jumps, start, finish):
     return meanings.get(" ".join(reason.split()), False)
 
 
+def run(grid, places, start, finish, megabytes, options=()):
+    puzzle = f"{grid}\nstart\n{draw(places, start)}\nfinish\n{draw(places, finish)}\n"
+    command = [os.environ["PROGRAM"], "--memory", str(megabytes), *options]
+    return puzzle, subprocess.run(command, input=puzzle, capture_output=True, text=True)
+
+
 def check(grid, places, start, finish, megabytes=16):
     """Returns the kind of answer that the program gave."""
-    puzzle = f"{grid}\nstart\n{draw(places, start)}\nfinish\n{draw(places, finish)}\n"
-    command = [os.environ["PROGRAM"], "--memory", str(megabytes)]
-    ran = subprocess.run(command, input=puzzle, capture_output=True, text=True)
+    puzzle, ran = run(grid, places, start, finish, megabytes)
     context = puzzle + ran.stdout + ran.stderr
     jumps = all_jumps(grid, places)
     kind = re.match(r"Solved|Undecided|Impossible(, by a \w+)?|", ran.stdout)[0]
@@ -192,8 +196,79 @@ def check_small_puzzles():
                 check(grid, places, start, finish)
 
 
+# Each mark, its words in a legend, and how its puzzle's own answer begins.
+MARKS = [
+    ("o", "solved", "Solved"),
+    ("c", "impossible, by counting pegs", "Impossible, by counting pegs"),
+    ("j", "impossible, with no first or last jump", "Impossible: no jump"),
+    (".", "impossible, by a parity class", "Impossible, by a parity class"),
+    ("p", "impossible, by a pagoda function", "Impossible, by a pagoda function"),
+    ("s", "impossible, by a complete search", "Impossible, by a complete search"),
+    ("?", "undecided, out of memory", "Undecided"),
+]
+
+
+def check_maps(grid, places, start, finish, megabytes):
+    """Compares each kind of survey with its puzzles, drawn out one by one. Returns their marks."""
+    holes = range(len(places))
+    full, images = set(holes), list(symmetries(grid, places))
+    pairs = []
+    for empty, *alike in sorted({tuple(sorted({image[a] for image in images})) for a in holes}):
+        aside = f" (alike: {' '.join(str(hole + 1) for hole in alike)})" if alike else ""
+        heading = f"Where the last peg can end, with hole {empty + 1} empty{aside}"
+        pairs.append((heading, [(full - {empty}, {last}) for last in holes]))
+    empties = [("Which hole can be empty at the start", [(full - {a}, finish) for a in holes])]
+    lasts = [("Where the last peg can end", [(start, {last}) for last in holes])]
+
+    def mark_of(puzzle):
+        answer = run(grid, places, *puzzle, megabytes)[1].stdout
+        return next(mark for mark, _, opening in MARKS if answer.startswith(opening))
+
+    seen = set()
+    for options, maps in [
+        ("--empty each", empties),
+        ("--last each", lasts),
+        ("--empty each --last each", pairs),
+    ]:
+        expected, counts = "", collections.Counter()
+        for heading, puzzles in maps:
+            marks = [mark_of(puzzle) for puzzle in puzzles]
+            counts.update(marks)
+            picture = re.sub(r"(?m)^(?=.)", "  ", draw(places, full)).replace("o", "{}")
+            expected += f"{heading}:\n\n{picture.format(*marks)}\n\n"
+        expected += "".join(f"{m} {counts[m]:,} {words}\n" for m, words, _ in MARKS if counts[m])
+
+        puzzle, ran = run(grid, places, start, finish, megabytes, options.split())
+        context = f"{options}\n{puzzle}{ran.stdout}{ran.stderr}\nexpected:\n{expected}"
+        key, printed = re.fullmatch(r"(?s)The [^:]*:\n\n([^W]*)\n(W.*)", ran.stdout).groups()
+        assert key.split() == [str(hole + 1) for hole in holes] and printed == expected, context
+        assert ran.returncode == (0 if counts["o"] else 3 if counts["?"] else 1), context
+        seen.update(counts)
+    return seen
+
+
+def check_many_maps():
+    rng = random.Random(2)
+    seen = set()
+    for (grid, places), megabytes in [
+        (square(1, 1), 16),
+        (square(4, 4), 0),
+        (square(5, 5, lambda r, c: (r, c) not in {(0, 0), (1, 2), (4, 3)}), 1),
+        (square(5, 3, lambda r, c: r != 1), 16),
+        (square(8, 8), 16),
+        (centered("square", [1, 3, 5, 7, 9, 7, 5, 3, 1]), 1),
+        (centered("triangular", range(1, 6)), 16),
+        (centered("triangular", [3, 4, 5, 4, 3]), 16),
+    ]:
+        start = set(range(len(places))) - {rng.randrange(len(places))}
+        finish = play_at_random(rng, all_jumps(grid, places), start, 3)
+        seen |= check_maps(grid, places, start, finish, megabytes)
+    assert seen == {mark for mark, *_ in MARKS}
+
+
 def main():
     check_small_puzzles()
+    check_many_maps()
     check_survey()
     check_full_search_starts()
     rng = random.Random(1)

@@ -122,3 +122,31 @@ for limit in 16M 64M; do
   expect_text out "Undecided: the search ran out of memory"
   expect_text out "all that this machine can spare"
 done
+
+# Each of a survey's puzzles gets all of the memory, however many have filled it before.
+expect_exit 0 env STET_MEMORY=48M "$PROGRAM" --empty each ragged.txt
+expect_text out "? 5 undecided, out of memory"
+
+# A survey that can't write stops with 2.
+expect_exit 2 sh -c '"$PROGRAM" --last each row.txt > /dev/full'
+expect_text err "the output is incomplete"
+
+# This survey takes half a minute. Its key and its first map come long before its end, so it's still
+# writing when their reader leaves.
+cat > hard.txt <<'END'
+square
+
+start
+o o o o o o o o
+o o o o o o o o
+o   o o o   o o
+o o o o o o o o
+o o o o   o o o
+o o o o o   o
+o o o o o o o o
+END
+{ "$PROGRAM" --memory 16 --empty each --last each hard.txt 2> err || echo $? > code; } |
+  head -n 19 > out
+expect_text out "with hole 1 empty"
+expect_text code 2
+expect_text err "the output is incomplete"
