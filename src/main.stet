@@ -6,7 +6,7 @@ import cli
 import io
 import system
 import ./board { Jump, Puzzle, leads }
-import ./choice { Choice }
+import ./choice { Choice, is_chosen }
 import ./drawing
 import ./memory { Megabytes, max_file_kilobytes }
 import ./obstacle { is_impossible }
@@ -54,9 +54,10 @@ fn main() -> u8 {
   claim before answer(puzzle, requested) {
     last cli.read<Options> returned options
       and last drawing.parse returned drawn
-      and last choice.apply(drawn, options.empty, options.last) returned chosen
-      and puzzle == chosen
+      and is_chosen(puzzle, drawn, options.empty, options.last)
       and requested == options.memory
+      and options.empty is not some(:each)
+      and options.last is not some(:each)
   }
 
   // Nothing else is printed, and the exit code is the answer's.
@@ -66,7 +67,7 @@ fn main() -> u8 {
   claim not drawing.parse returned _
     or answer called
     or print_survey called
-    or result == exit_trouble
+    or (choice.apply failed _ and result == exit_trouble)
 
   options = cli.read<Options>("pegjump") catch e { return cli.report(e) }
   file = io.reader_or_stdin(options.file?.path()).read_all(max_file_kilobytes << 10) catch e {
