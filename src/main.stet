@@ -60,10 +60,25 @@ fn main() -> u8 {
       and options.last is not some(:each)
   }
 
-  // Nothing else is printed, and the exit code is the answer's.
-  claim answer.calls.size <= 1
+  claim before print_survey(puzzle, questions, requested) {
+    last cli.read<Options> returned options
+      and last drawing.parse returned drawn
+      and is_chosen(puzzle, drawn, options.empty, options.last)
+      and requested == options.memory
+      and match (options.empty, options.last) {
+        (some(:each), some(:each)) => survey.leave_nothing_out(drawn.board, questions)
+        (some(:each), _) => questions == [:which_empty]
+        (_, some(:each)) => questions == [:which_last]
+        else => false
+      }
+  }
+
+  // Nothing else is printed, and the exit code is the answer's or the survey's.
+  claim answer.calls.size + print_survey.calls.size <= 1
   claim never uses Stdout except [answer, print_survey, cli.read, cli.report]
   claim every answer returned code { result == code }
+  claim every print_survey returned code { result == code }
+  claim if print_survey failed _ { result == exit_trouble }
   claim not drawing.parse returned _
     or answer called
     or print_survey called

@@ -3,7 +3,7 @@ import ./board { Board, Hole, Puzzle }
 import ./choice { with_empty, with_last }
 import ./memory { Megabytes }
 import ./solver { Verdict }
-import ./symmetry
+import ./symmetry { are_alike }
 
 // These are in the legend's order.
 pub table Mark | symbol: Str | words: Str {
@@ -38,9 +38,18 @@ pub data Budget { shortcut: Megabytes, search: Megabytes }
 // Asks where the last peg can end for each empty hole, but only for the lowest of those that are
 // alike.
 pub fn all_questions(board: Board) -> List<Question> {
+  claim leave_nothing_out(board, result)
+
   symmetries = symmetry.find(Puzzle { board, start: 0, finish: 0 })
   var questions = List<Question>(), covered = Set<Hole>()
   for empty in 0..board.size() {
+    invariant every question in questions { question.is_shared_fairly(board) }
+    invariant every hole in 0..board.size() {
+      if hole < empty or covered.has(hole) {
+        any question in questions { question.names(hole) }
+      }
+    }
+
     if covered.has(empty) { continue }
     var alike = List<Hole>()
     for other in empty + 1..board.size() {
@@ -71,4 +80,22 @@ pub fn Question.marks(self, puzzle: Puzzle, budget: Budget) -> List<Mark> {
 
 fn mark_for(puzzle: Puzzle, budget: Budget) -> Mark {
   mark_of(solver.decide(puzzle, budget.shortcut << 20, () => budget.search << 20))
+}
+
+// Whether every hole has a map, or is listed on the map of one that it really is alike to.
+pub spec fn leave_nothing_out(board: Board, questions: [Question]) -> Bool {
+  (every question in questions { question.is_shared_fairly(board) })
+    and every hole in 0..board.size() {
+      any question in questions { question.names(hole) }
+    }
+}
+
+spec fn Question.names(self, hole: Int) -> Bool {
+  self is :which_last_with(empty, alike) and (hole == empty or any other in alike { other == hole })
+}
+
+spec fn Question.is_shared_fairly(self, board: Board) -> Bool {
+  self is :which_last_with(empty, alike)
+    and empty < board.size()
+    and every other in alike { empty < other and are_alike(board, empty, other) }
 }

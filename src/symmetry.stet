@@ -20,15 +20,35 @@ data Point { u: Int, v: Int }
 
 // The identity comes first.
 pub fn find(puzzle: Puzzle) -> List<Symmetry> {
+  claim every symmetry in result { is_symmetry(puzzle.board, symmetry) }
+
   grid = puzzle.board.grid
   original = in_corner(puzzle.board.places.map(place => point_at(grid, place)))
   var symmetries = List<Symmetry>(), turned = copy original
-  for _ in 0..if grid is :square { 4 } else { 6 } {
-    for image in [copy turned, turned.map(point => Point { u: point.v, v: point.u })] {
+  for turns in 0..if grid is :square { 4 } else { 6 } {
+    invariant are_moved(puzzle.board, Motion { turns, is_mirrored: false }, turned)
+    invariant every symmetry in symmetries { is_symmetry(puzzle.board, symmetry) }
+
+    for swaps, image in [copy turned, turned.map(point => Point { u: point.v, v: point.u })] {
+      invariant every symmetry in symmetries { is_symmetry(puzzle.board, symmetry) }
+
       symmetry = in_corner(image).filter_map(point => Hole.of(try original.find(point)))
       if symmetry.size == original.size
           and keeps(symmetry, puzzle.start)
           and keeps(symmetry, puzzle.finish) {
+        spec motion = if swaps == 0 {
+          Motion { turns, is_mirrored: false }
+        } else {
+          Motion { turns: turns + if grid is :square { 1 } else { 2 }, is_mirrored: true }
+        }
+
+        prove are_moved(puzzle.board, motion, image)
+        prove are_moved(puzzle.board, motion, in_corner(image))
+        prove every hole, other in symmetry {
+          other < original.size and original[other] == in_corner(image)[hole]
+        }
+
+        prove is_made_by(puzzle.board, motion, symmetry)
         symmetries.push_unique(symmetry)
       }
     }
@@ -103,6 +123,57 @@ fn undoes(second: Shuffle, first: Shuffle) -> Bool {
 
 fn is_product(both: Shuffle, first: Shuffle, second: Shuffle) -> Bool {
   every hole in 0..max_holes { first.sources[second.sources[hole]] == both.sources[hole] }
+}
+
+// Whether turning or mirroring the whole board, on its grid, puts it onto itself and `hole` onto
+// `other`.
+pub spec fn are_alike(board: Board, hole: Int, other: Int) -> Bool {
+  any symmetry: Symmetry { is_symmetry(board, symmetry) and symmetry.get(hole) == other }
+}
+
+spec fn is_symmetry(board: Board, symmetry: Symmetry) -> Bool {
+  any motion: Motion { is_made_by(board, motion, symmetry) }
+}
+
+// Some quarters or sixths of a circle, and then perhaps a flip from left to right.
+spec data Motion { turns: Int, is_mirrored: Bool }
+
+// Whether each hole goes to a hole, and the motion takes its offset from the first to theirs.
+spec fn is_made_by(board: Board, motion: Motion, symmetry: Symmetry) -> Bool {
+  places = board.places
+  symmetry.size == places.size
+    and (every image in symmetry { image < places.size })
+    and every hole, image in symmetry {
+      (down, right) = offset(places[symmetry[0]], places[image])
+      motion.twice_moved(board.grid, offset(places[0], places[hole])) == (2 * down, 2 * right)
+    }
+}
+
+spec fn offset(from: Place, to: Place) -> (Int, Int) {
+  (to.row - from.row, to.column - from.column)
+}
+
+// Where the motion takes an offset in rows and columns. It's doubled, to keep to whole numbers.
+spec fn Motion.twice_moved(self, grid: Grid, before: (Int, Int)) -> (Int, Int) {
+  (down, right) = before
+  (rows, columns) = match grid {
+    :square => match @turns.floor_mod(4) {
+      0 => (2 * down, 2 * right)
+      1 => (right, -4 * down)
+      2 => (-2 * down, -2 * right)
+      else => (-right, 4 * down)
+    }
+    :triangular => match @turns.floor_mod(6) {
+      0 => (2 * down, 2 * right)
+      1 => (right + down, right - 3 * down)
+      2 => (right - down, -right - 3 * down)
+      3 => (-2 * down, -2 * right)
+      4 => (-right - down, 3 * down - right)
+      else => (down - right, 3 * down + right)
+    }
+  }
+
+  (rows, if @is_mirrored { -columns } else { columns })
 }
 
 pub spec fn is_group(board: Board, mirrors: [Shuffle]) -> Bool {
