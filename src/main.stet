@@ -60,11 +60,12 @@ fn main() -> u8 {
       and options.last is not some(:each)
   }
 
-  claim before print_survey(puzzle, questions, requested) {
+  claim before print_survey(puzzle, questions, budget) {
     last cli.read<Options> returned options
       and last drawing.parse returned drawn
       and is_chosen(puzzle, drawn, options.empty, options.last)
-      and requested == options.memory
+      and memory.within_limit(options.memory) returned budget.shortcut
+      and memory.within_machine(budget.shortcut) returned budget.search
       and match (options.empty, options.last) {
         (some(:each), some(:each)) => survey.leave_nothing_out(drawn.board, questions)
         (some(:each), _) => questions == [:which_empty]
@@ -111,10 +112,16 @@ fn main() -> u8 {
     else => return answer(puzzle, options.memory)
   }
 
-  print_survey(puzzle, questions, options.memory) catch e { report_lost_output(e) }
+  // The machine is only asked now. The allocator keeps what a search has freed, for the next one to
+  // use, and the machine would count that as taken.
+  allowed = memory.within_limit(options.memory)
+  budget = Budget { shortcut: allowed, search: memory.within_machine(allowed) }
+  print_survey(puzzle, questions, budget) catch e { report_lost_output(e) }
 }
 
 fn report_lost_output(problem: io.Error) -> u8 {
+  claim result == exit_trouble
+
   io.report(exit_trouble, "pegjump: the output is incomplete: {problem}")
 }
 
@@ -151,21 +158,42 @@ fn answer(puzzle: Puzzle, requested: Megabytes) -> u8 {
 }
 
 // A hard board can take minutes, so each part is printed as soon as it's known.
-fn print_survey(puzzle: Puzzle, questions: [Question], requested: Megabytes) -> u8 {
+fn print_survey(puzzle: Puzzle, questions: [Question], budget: Budget) -> u8 {
   proved require drawing.is_tidy(puzzle.board.grid, puzzle.board.places)
 
-  // The machine is only asked now. The allocator keeps what a search has freed, for the next one to
-  // use, and the machine would count that as taken.
-  allowed = memory.within_limit(requested)
-  budget = Budget { shortcut: allowed, search: memory.within_machine(allowed) }
+  // It prints the key, the map for each question and the legend of their marks, and nothing else.
+  claim never uses Stdout except [io.write_stdout]
+  spec maps = questions.flat_map(
+    question => report.map(puzzle.board, question, question.marks(puzzle, budget)).bytes
+  )
+  spec all_marks = questions.flat_map(question => question.marks(puzzle, budget))
+  claim if succeeds {
+    any counted: List<Mark> {
+      counted == all_marks
+        and io.printed() == report.key(puzzle.board).bytes + maps + report.legend(counted).bytes
+    }
+  }
+
+  claim if succeeds {
+    result == if all_marks.has(:solved) { 0 } else if all_marks.has(:undecided) { 3 } else { 1 }
+  }
+
   io.write_stdout(report.key(puzzle.board))
   var printed = List<Mark>()
-  for question in questions {
+  for done, question in questions {
+    invariant printed == questions[..done].flat_map(earlier => earlier.marks(puzzle, budget))
+    invariant io.printed()
+      == report.key(puzzle.board).bytes + questions[..done].flat_map(
+        earlier => report.map(puzzle.board, earlier, earlier.marks(puzzle, budget)).bytes
+      )
+
     marks = question.marks(puzzle, budget)
     io.write_stdout(report.map(puzzle.board, question, marks))
     printed.extend(marks)
   }
 
+  prove printed == all_marks
   io.write_stdout(report.legend(printed))
+  prove io.printed() == report.key(puzzle.board).bytes + maps + report.legend(printed).bytes
   survey_exit_code(printed)
 }

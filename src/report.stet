@@ -53,6 +53,9 @@ fn solution(board: Board, jumps: [Jump]) -> Text {
 
 pub fn key(board: Board) -> Text {
   proved require is_tidy(board.grid, board.places)
+  claim any picture: Text {
+    is_picture(picture, board.places, numbers_for(board)) and result.ends_with("this:\n\n{picture}")
+  }
 
   numbers = draw(board, List.filled_by(board.size(), hole => "{hole + 1}"))
   prove is_picture(numbers, board.places, numbers_for(board))
@@ -115,6 +118,10 @@ fn impossibility(puzzle: Puzzle, found: Obstacle) -> Text {
 pub fn map(board: Board, question: Question, marks: [Mark]) -> Text {
   require marks.size == board.size()
   proved require is_tidy(board.grid, board.places)
+  claim any picture: Text {
+    is_picture(picture, board.places, marks.map(mark => mark.symbol.bytes))
+      and result == "\n{heading(question)}:\n\n{picture}"
+  }
 
   "\n{heading(question)}:\n\n{draw(board, marks.map(mark => "{mark.symbol}"))}"
 }

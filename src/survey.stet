@@ -1,7 +1,9 @@
 // Tries each hole of a board in turn, and keeps a mark for each answer.
-import ./board { Board, Hole, Puzzle }
-import ./choice { with_empty, with_last }
+import ./board { Board, Hole, Jump, Puzzle, leads }
+import ./choice { has_all_but, has_only, with_empty, with_last }
 import ./memory { Megabytes }
+import ./obstacle { Obstacle, is_impossible }
+import ./search
 import ./solver { Verdict }
 import ./symmetry { are_alike }
 
@@ -65,6 +67,13 @@ pub fn all_questions(board: Board) -> List<Question> {
 
 // Returns the puzzle whose mark goes in this hole.
 pub fn Question.puzzle_at(self, puzzle: Puzzle, hole: Hole) -> Puzzle {
+  claim result.board == puzzle.board and match self {
+    :which_empty => has_all_but(puzzle.board, result.start, hole) and result.finish == puzzle.finish
+    :which_last => result.start == puzzle.start and has_only(result.finish, hole)
+    :which_last_with(empty, _) =>
+      has_all_but(puzzle.board, result.start, empty) and has_only(result.finish, hole)
+  }
+
   match self {
     :which_empty => with_empty(puzzle, hole)
     :which_last => with_last(puzzle, hole)
@@ -75,10 +84,25 @@ pub fn Question.puzzle_at(self, puzzle: Puzzle, hole: Hole) -> Puzzle {
 // The puzzles are decided one at a time, so that each has all of the memory. Even those that mirror
 // each other are, since a search can give them different reasons, or run out of memory on just one.
 pub fn Question.marks(self, puzzle: Puzzle, budget: Budget) -> List<Mark> {
+  claim result.size == puzzle.board.size()
+    and every hole, mark in result { mark == mark_for(@puzzle_at(puzzle, hole), budget) }
+
   List.filled_by(puzzle.board.size(), hole => mark_for(@puzzle_at(puzzle, hole), budget))
 }
 
 fn mark_for(puzzle: Puzzle, budget: Budget) -> Mark {
+  // It's the mark of the solver's own verdict, with the whole budget.
+  claim before solver.decide(decided, allowed) {
+    decided == puzzle and allowed == budget.shortcut << 20
+  }
+
+  claim before search.run(_, allowed) { allowed == budget.search << 20 }
+  claim any solver.decide returned verdict { result == mark_of(verdict) }
+
+  // What the legend says of it is true.
+  claim result.is_true_of(puzzle)
+  claim (result is :undecided) == search.run returned :out_of_memory
+
   mark_of(solver.decide(puzzle, budget.shortcut << 20, () => budget.search << 20))
 }
 
@@ -98,4 +122,16 @@ spec fn Question.is_shared_fairly(self, board: Board) -> Bool {
   self is :which_last_with(empty, alike)
     and empty < board.size()
     and every other in alike { empty < other and are_alike(board, empty, other) }
+}
+
+spec fn Mark.is_true_of(self, puzzle: Puzzle) -> Bool {
+  (self is :solved | :undecided or is_impossible(puzzle)) and match self {
+    :solved => any jumps: List<Jump> { leads(puzzle.board, puzzle.start, jumps, puzzle.finish) }
+    :too_few_pegs => Obstacle.too_few_pegs.is_true_of(puzzle)
+    :no_jump =>
+      Obstacle.no_first_jump.is_true_of(puzzle) or Obstacle.no_last_jump.is_true_of(puzzle)
+    :parity => any found: Obstacle { found is :parity(_) and found.is_true_of(puzzle) }
+    :pagoda => any found: Obstacle { found is :pagoda(_) and found.is_true_of(puzzle) }
+    :searched | :undecided => true
+  }
 }
