@@ -27,7 +27,6 @@ pub fn find(puzzle: Puzzle) -> List<Symmetry> {
   var symmetries = List<Symmetry>(), turned = copy original
   for turns in 0..if grid is :square { 4 } else { 6 } {
     invariant are_moved(puzzle.board, Motion { turns, is_mirrored: false }, turned)
-    invariant every symmetry in symmetries { is_symmetry(puzzle.board, symmetry) }
 
     for swaps, image in [copy turned, turned.map(point => Point { u: point.v, v: point.u })] {
       invariant every symmetry in symmetries { is_symmetry(puzzle.board, symmetry) }
