@@ -1,7 +1,10 @@
 # Notes
 
 ## Open questions about the spec
-None.
+- What should `--last any` say if no hole is solved, but some are undecided? Its ticket asks for
+  `Impossible, wherever the last peg ends.` and exit code 1 whenever none is solved, which would break
+  rules 2 and 4 there. So it prints a single puzzle's `Undecided: …` line in place of that one, above
+  the same survey, and exits with 3.
 
 ## Rules that must always hold
 1. A solution can be played: each move is a legal jump that removes exactly one peg, and the last
@@ -18,9 +21,13 @@ None.
    gets alone, with the same memory.
 8. A survey leaves nothing out: when both options are `each`, every hole has a map, or really is
    alike to one that has.
+9. `--last any` gives exactly the jumps for the lowest hole that's solved when it's asked for by
+   number, with the same start and memory.
+10. If `--last any` solves no hole, its marks are exactly those that `--last each` gives, with the
+    same start and memory.
 
 ## Other rules
-- A finish is one exact position. It can't be "one peg, anywhere".
+- A drawn finish is one exact position. Only `--last any` asks for "one peg, anywhere".
 - A puzzle whose start is its finish is solved in 0 jumps.
 - If several short proofs apply, the first of these is printed: counting pegs, no first jump, no
   last jump, a parity class, a pagoda function. Any of them comes before the census's answer or the
@@ -45,5 +52,7 @@ None.
 - A survey's legend counts the marks in the printed maps, so a map that alike holes share counts once.
 - A survey needs about as much memory as its hardest puzzle, and no more time than its puzzles take
   one by one.
-- A survey asks what the machine has free once, as it begins, so all of its puzzles get the same
-  memory.
+- A survey, or `--last any`, asks what the machine has free once, as it begins, so all of its puzzles
+  get the same memory.
+- `--last any` takes no longer than `--last each`, and needs about as much memory at most.
+- `--empty each` with `--last any` is refused before the file is read.
