@@ -34,6 +34,9 @@ pub type Question =
   | which_last
   | which_last_with(empty: Hole, alike: List<Hole>)  // the holes in `alike` share this map
 
+// What comes of letting the last peg end anywhere. If no hole is solved, each has a mark.
+pub type Ending = found(last: Hole, jumps: List<Jump>) | not_found(marks: List<Mark>)
+
 // What each puzzle may keep, in the shortcut and in the full search.
 pub data Budget { shortcut: Megabytes, search: Megabytes }
 
@@ -90,6 +93,19 @@ pub fn Question.marks(self, puzzle: Puzzle, budget: Budget) -> List<Mark> {
   List.filled_by(puzzle.board.size(), hole => mark_for(@puzzle_at(puzzle, hole), budget))
 }
 
+// Tries the holes in rising order, and stops at the first where the last peg is shown to end. An
+// undecided hole doesn't stop it. The marks are kept so that no puzzle has to be decided twice.
+pub fn find_ending(puzzle: Puzzle, budget: Budget) -> Ending {
+  var marks = List<Mark>()
+  for last in 0..puzzle.board.size() {
+    verdict = verdict_for(with_last(puzzle, last), budget)
+    if verdict is :solved(jumps) { return :found(last, jumps) }
+    marks.push(mark_of(verdict))
+  }
+
+  :not_found(marks)
+}
+
 fn mark_for(puzzle: Puzzle, budget: Budget) -> Mark {
   // It's the mark of the solver's own verdict, with the whole budget.
   claim before solver.decide(decided, allowed) {
@@ -103,7 +119,11 @@ fn mark_for(puzzle: Puzzle, budget: Budget) -> Mark {
   claim result.is_true_of(puzzle)
   claim (result is :undecided) == search.run returned :out_of_memory
 
-  mark_of(solver.decide(puzzle, budget.shortcut << 20, () => budget.search << 20))
+  mark_of(verdict_for(puzzle, budget))
+}
+
+fn verdict_for(puzzle: Puzzle, budget: Budget) -> Verdict {
+  solver.decide(puzzle, budget.shortcut << 20, () => budget.search << 20)
 }
 
 // Whether every hole has a map, or is listed on the map of one that it really is alike to.

@@ -1,4 +1,4 @@
-import ./board { Grid }
+import ./board { Grid, only }
 import ./samples { Seed, drawn, english, one_to_one, plain_reachable }
 
 // Lists the holes that share each map, numbered as they're printed.
@@ -41,4 +41,34 @@ test "each hole is in one map's heading, with those that it's alike to" (seed: S
 
     expect counts.all(count => count == counts[0])
   }
+}
+
+const plenty = Budget { shortcut: 16, search: 16 }
+
+test "the last peg ends in the lowest hole that a plain search reaches" (seed: Seed) {
+  // A seed's start is nearly full, and its finish has anything from no pegs up.
+  seeded = seed.puzzle()
+  for start in [seeded.start, seeded.finish] {
+    puzzle = Puzzle { ..seeded, start }
+    reachable = plain_reachable(puzzle.board, start)
+    ends = List.filled_by(puzzle.board.size(), hole => reachable.has(only(hole)))
+    match find_ending(puzzle, plenty) {
+      :found(last, jumps) => {
+        expect ends.find(true) == last
+        expect with_last(puzzle, last).is_solved_by(jumps)
+      }
+      :not_found(marks) => {
+        expect not ends.has(true) and not marks.has(:undecided)
+        expect marks == Question.which_last.marks(puzzle, plenty)
+      }
+    }
+  }
+}
+
+test "a hole that's undecided doesn't hide a later one that's solved" {
+  rows = "o o o o o o o o/o o o o o o o o/. o o o   o o o/o   o o o   ./o o o o o o o o"
+  puzzle = drawn(:square, rows, rows)
+  little = Budget { shortcut: 1, search: 1 }
+  expect mark_for(with_last(puzzle, 1), little) == :undecided
+  expect find_ending(puzzle, little) is :found(4, _)
 }
