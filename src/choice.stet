@@ -22,11 +22,36 @@ pub Choice is Shown, FromText {
   }
 }
 
+// --last takes all that --empty does, and `any`.
+pub type LastChoice = anywhere | each | number(digits: Text)
+
+pub LastChoice is Shown, FromText {
+  misfit = "must be a hole's number, or each, or any"
+
+  fn text(self) -> Text {
+    match self {
+      :anywhere => "any"
+      :each => "each"
+      :number(digits) => digits
+    }
+  }
+
+  fn read(text: Str) -> LastChoice? {
+    if text == "any" { return :anywhere }
+    match try Choice.read(text) {
+      :each => :each
+      :number(digits) => :number(digits)
+    }
+  }
+}
+
 pub data NoHole { digits: Text }
 
-// An option that's `each` is left to the survey.
-pub fn apply(drawn: Puzzle, empty: Choice?, last: Choice?) -> Puzzle {
-  claim fails == (is_off(drawn.board, empty) or is_off(drawn.board, last))
+// An option that's `each` or `any` is left to the survey.
+pub fn apply(drawn: Puzzle, empty: Choice?, last: LastChoice?) -> Puzzle {
+  claim fails
+    == ((empty is some(:number(digits)) and is_off(drawn.board, digits))
+      or (last is some(:number(digits)) and is_off(drawn.board, digits)))
   claim if succeeds { is_chosen(result, drawn, empty, last) }
 
   var puzzle = drawn
@@ -63,7 +88,7 @@ pub fn with_last(puzzle: Puzzle, last: Hole) -> Puzzle {
 
 // Whether the puzzle has the start and the finish that the options' numbers give, and is otherwise
 // as it was drawn.
-pub spec fn is_chosen(puzzle: Puzzle, drawn: Puzzle, empty: Choice?, last: Choice?) -> Bool {
+pub spec fn is_chosen(puzzle: Puzzle, drawn: Puzzle, empty: Choice?, last: LastChoice?) -> Bool {
   puzzle.board == drawn.board
     and (if empty is some(:number(digits)) {
       digits.parse_digits(10) is some(number) and has_all_but(drawn.board, puzzle.start, number - 1)
@@ -77,9 +102,8 @@ pub spec fn is_chosen(puzzle: Puzzle, drawn: Puzzle, empty: Choice?, last: Choic
     }
 }
 
-spec fn is_off(board: Board, choice: Choice?) -> Bool {
-  choice is some(:number(digits))
-    and not (digits.parse_digits(10) is some(number) and 1 <= number <= board.size())
+spec fn is_off(board: Board, digits: Str) -> Bool {
+  not (digits.parse_digits(10) is some(number) and 1 <= number <= board.size())
 }
 
 pub spec fn has_all_but(board: Board, pegs: Holes, empty: Int) -> Bool {

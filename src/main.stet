@@ -2,11 +2,12 @@
 //
 // Reads a peg-jumping puzzle, and prints its solution or the reason that it has none. A survey
 // tries each hole as the empty one or the last peg's, and prints maps of the answers.
+// `--last any` tries the holes until one is solved.
 import cli
 import io
 import system
 import ./board { Jump, Puzzle, leads }
-import ./choice { Choice, is_chosen }
+import ./choice { Choice, LastChoice, is_chosen }
 import ./drawing
 import ./memory { Megabytes, max_file_kilobytes }
 import ./obstacle { is_impossible }
@@ -30,13 +31,15 @@ fn survey_exit_code(marks: [Mark]) -> u8 {
 // Solves the peg-jumping puzzle that's drawn in FILE or on standard input, or shows that it's
 // impossible. Exits with 0 if it's solved, 1 if it's impossible, 2 for bad input and 3 if it's
 // undecided. A survey exits with 0 if any of its puzzles is solved, else with 3 if any is
-// undecided.
+// undecided. `--last any` prints the jumps for the lowest hole that's solved, or else the survey.
 data Options {
   file: cli.FileOrDash?,
   memory: Megabytes = 1024,  // how many megabytes of positions the search may keep
   empty: Choice?,            // start with a peg in every hole but N, or survey them all with `each`
-  last: Choice?,             // finish with one peg, in hole N, or survey them all with `each`
+  last: LastChoice?,         // finish with one peg, in hole N or `any`, or survey all with `each`
 }
+  where not (empty is some(:each) and last is some(:anywhere)),
+    "--last any can't go with --empty each"
 
 Options is cli.Cli {
   file as "FILE", memory as "-m --memory MB", empty as "--empty N", last as "--last N"
@@ -57,7 +60,18 @@ fn main() -> u8 {
       and is_chosen(puzzle, drawn, options.empty, options.last)
       and requested == options.memory
       and options.empty is not some(:each)
-      and options.last is not some(:each)
+      and options.last is not some(:each | :anywhere)
+  }
+
+  claim before answer_anywhere(puzzle, requested, budget) {
+    last cli.read<Options> returned options
+      and last drawing.parse returned drawn
+      and is_chosen(puzzle, drawn, options.empty, options.last)
+      and requested == options.memory
+      and memory.within_limit(options.memory) returned budget.shortcut
+      and memory.within_machine(budget.shortcut) returned budget.search
+      and options.empty is not some(:each)
+      and options.last is some(:anywhere)
   }
 
   claim before print_survey(puzzle, questions, budget) {
@@ -67,6 +81,7 @@ fn main() -> u8 {
       and memory.within_limit(options.memory) returned budget.shortcut
       and memory.within_machine(budget.shortcut) returned budget.search
       and match (options.empty, options.last) {
+        (_, some(:anywhere)) => false
         (some(:each), some(:each)) => survey.leave_nothing_out(drawn.board, questions)
         (some(:each), _) => questions == [:which_empty]
         (_, some(:each)) => questions == [:which_last]
@@ -75,13 +90,15 @@ fn main() -> u8 {
   }
 
   // Nothing else is printed, and the exit code is the answer's or the survey's.
-  claim answer.calls.size + print_survey.calls.size <= 1
-  claim never uses Stdout except [answer, print_survey, cli.read, cli.report]
+  claim answer.calls.size + answer_anywhere.calls.size + print_survey.calls.size <= 1
+  claim never uses Stdout except [answer, answer_anywhere, print_survey, cli.read, cli.report]
   claim every answer returned code { result == code }
+  claim every answer_anywhere returned code { result == code }
   claim every print_survey returned code { result == code }
   claim if print_survey failed _ { result == exit_trouble }
   claim not drawing.parse returned _
     or answer called
+    or answer_anywhere called
     or print_survey called
     or (choice.apply failed _ and result == exit_trouble)
 
@@ -106,17 +123,22 @@ fn main() -> u8 {
   }
 
   questions: List<Question> = match (options.empty, options.last) {
+    (_, some(:anywhere)) =>
+      return answer_anywhere(puzzle, options.memory, budget_for(options.memory))
     (some(:each), some(:each)) => survey.all_questions(puzzle.board)
     (some(:each), _) => [:which_empty]
     (_, some(:each)) => [:which_last]
     else => return answer(puzzle, options.memory)
   }
 
-  // The machine is only asked now. The allocator keeps what a search has freed, for the next one to
-  // use, and the machine would count that as taken.
-  allowed = memory.within_limit(options.memory)
-  budget = Budget { shortcut: allowed, search: memory.within_machine(allowed) }
-  print_survey(puzzle, questions, budget) catch e { report_lost_output(e) }
+  print_survey(puzzle, questions, budget_for(options.memory)) catch e { report_lost_output(e) }
+}
+
+// The machine is only asked before the first puzzle. The allocator keeps what a search has freed,
+// for the next one to use, and the machine would count that as taken.
+fn budget_for(requested: Megabytes) -> Budget {
+  allowed = memory.within_limit(requested)
+  Budget { shortcut: allowed, search: memory.within_machine(allowed) }
 }
 
 fn report_lost_output(problem: io.Error) -> u8 {
@@ -155,6 +177,20 @@ fn answer(puzzle: Puzzle, requested: Megabytes) -> u8 {
   }
 
   exit_code(verdict)
+}
+
+fn answer_anywhere(puzzle: Puzzle, requested: Megabytes, budget: Budget) -> u8 {
+  proved require drawing.is_tidy(puzzle.board.grid, puzzle.board.places)
+
+  granted = report.Memory { requested, allowed: budget.search }
+  ending = survey.find_ending(puzzle, budget)
+  output = match ending {
+    :found(last, jumps) => report.text(choice.with_last(puzzle, last), :solved(jumps), granted)
+    :not_found(marks) => report.no_ending(puzzle.board, marks, granted)
+  }
+
+  io.write_stdout(output) catch e { return report_lost_output(e) }
+  if ending is :not_found(marks) { survey_exit_code(marks) } else { 0 }
 }
 
 // A hard board can take minutes, so each part is printed as soon as it's known.

@@ -302,6 +302,7 @@ test "a hole that the board lacks is refused" with scenarios {
         "--empty {number} --last 17",
         "--empty each --last {number}",
         "--empty {number} --last each",
+        "--empty {number} --last any",
       ] {
         expect run_command(arguments, input: full_triangle)
           == refused("the board has no hole {number}")
@@ -312,7 +313,7 @@ test "a hole that the board lacks is refused" with scenarios {
 
 test "a value that names no hole is refused" with scenarios {
   with_tool(() => {
-    for value in ["", "''", "-1", "+1", "1.5", "1,2", "all", "Each"] {
+    for value in ["", "''", "-1", "+1", "1.5", "1,2", "all", "Each", "Any"] {
       for option in ["--empty", "--last"] {
         ran = run_command("row.txt {option} {value}")
         expect ran.exit_code == 2 and ran.stdout.is_empty() and ran.stderr.contains(option)
@@ -613,5 +614,163 @@ test "a survey of a row of four, whose drawn pegs don't matter" with scenarios {
       "o 1 solved",
       ". 7 impossible, by a parity class",
     ])
+  })
+}
+
+test "--last any ends in the lowest hole that's solved" with scenarios {
+  with_tool(() => {
+    expect run_command("--last any", input: "square\nstart\n. o o .\n") == printed(0, [
+      "Solved in 1 jump. The holes are numbered like this:",
+      "",
+      "  1 2 3 4",
+      "",
+      " 1. 3 over 2 to 1",
+    ])
+    expect run_command("--last any", input: "square\nstart\n. . o\n")
+      == printed(0, ["Solved in 0 jumps: the start is the finish."])
+  })
+}
+
+test "--last any checks a drawn finish, and ignores its pegs" with scenarios {
+  with_tool(() => {
+    start = "    .\n   . .\n  . o .\n . o . .\no o . o o"
+    finish = "    .\n   . .\n  . . .\n . . . .\n. . . . o"
+    file = "triangular\nstart\n{start}\nfinish\n{finish}\n"
+    expect run_command("--last any", input: file) == printed(0, [
+      "Solved in 5 jumps. The holes are numbered like this:",
+      "",
+      "           1",
+      "         2   3",
+      "       4   5   6",
+      "     7   8   9  10",
+      "  11  12  13  14  15",
+      "",
+      " 1. 15 over 14 to 13",
+      " 2. 12 over 13 to 14",
+      " 3. 5 over 8 to 12",
+      " 4. 11 over 12 to 13",
+      " 5. 14 over 13 to 12",
+    ])
+    expect run_command("--last any", input: "square\nstart\no o .\nfinish\n. . o .\n")
+      == refused("line 4: the finish has to have the same holes as the start")
+  })
+}
+
+test "--last any takes its start from --empty" with scenarios {
+  with_tool(() => {
+    write_file("board.txt", "square\nstart\no o o o\nfinish\no o . .\n")
+    expect run_command("--empty 3 --last any board.txt") == printed(0, [
+      "Solved in 2 jumps. The holes are numbered like this:",
+      "",
+      "  1 2 3 4",
+      "",
+      " 1. 1 over 2 to 3",
+      " 2. 4 over 3 to 2",
+    ])
+  })
+}
+
+test "if every hole is impossible, --last any says so above the survey" with scenarios {
+  with_tool(() => {
+    expect run_command("--last any", input: "square\nstart\n. o o o\n") == printed(1, [
+      "Impossible, wherever the last peg ends.",
+      "",
+      "The holes are numbered like this:",
+      "",
+      "  1 2 3 4",
+      "",
+      "Where the last peg can end:",
+      "",
+      "  . . . .",
+      "",
+      ". 4 impossible, by a parity class",
+    ])
+
+    triangle = "triangular\nstart\n   .\n  . .\n . . .\n. . . .\n"
+    expect run_command("--empty 1 --last any", input: triangle) == printed(1, [
+      "Impossible, wherever the last peg ends.",
+      "",
+      "The holes are numbered like this:",
+      "",
+      "         1",
+      "       2   3",
+      "     4   5   6",
+      "   7   8   9  10",
+      "",
+      "Where the last peg can end:",
+      "",
+      "     .",
+      "    . .",
+      "   . j .",
+      "  . . . .",
+      "",
+      "j 1 impossible, with no first or last jump",
+      ". 9 impossible, by a parity class",
+    ])
+  })
+}
+
+test "the French board can't go from an empty center to one peg" with scenarios {
+  with_tool(() => {
+    file = """
+      square
+      start
+          . . .
+        . . . . .
+      . . . . . . .
+      . . . . . . .
+      . . . . . . .
+        . . . . .
+          . . .
+
+      """
+    write_file("board.txt", file)
+    stdout = """
+      Impossible, wherever the last peg ends.
+
+      The holes are numbered like this:
+
+                 1   2   3
+             4   5   6   7   8
+         9  10  11  12  13  14  15
+        16  17  18  19  20  21  22
+        23  24  25  26  27  28  29
+            30  31  32  33  34
+                35  36  37
+
+      Where the last peg can end:
+
+            . . .
+          . . . . .
+        . . . . . . .
+        . . . . . . .
+        . . . . . . .
+          . . . . .
+            . . .
+
+      . 37 impossible, by a parity class
+
+      """
+    expect run_command("--empty 19 --last any board.txt") == CommandResult { exit_code: 1, stdout }
+  })
+}
+
+// With more memory, this start is solved in hole 13.
+test "if a hole is undecided and none is solved, --last any is undecided" with scenarios {
+  with_tool(() => {
+    surveyed = run_command("--memory 0 --empty 5 --last each", input: full_triangle)
+    opening = "Undecided: the search ran out of memory, at 0 MB. Try a larger --memory."
+    expect run_command("--memory 0 --empty 5 --last any", input: full_triangle)
+      == CommandResult { exit_code: 3, stdout: "{opening}\n\n{surveyed.stdout}" }
+  })
+}
+
+test "--empty doesn't take any, and --last any can't go with --empty each" with scenarios {
+  with_tool(() => {
+    row = "square\nstart\n. o o .\n"
+    expect run_command("--empty any --last 1", input: row)
+      == refused("--empty must be a hole's number, or each (see --help)")
+    expect run_command("--empty each --last any", input: row)
+      == refused("--last any can't go with --empty each (see --help)")
   })
 }

@@ -27,11 +27,15 @@ pub fn text(puzzle: Puzzle, verdict: Verdict, memory: Memory) -> Text {
 
       """
     :undecided => """
-      Undecided: the search ran out of memory, at {memory.allowed} MB. {advice(memory)}
+      {out_of_memory(memory)}
       No parity class or pagoda function rules the puzzle out.
 
       """
   }
+}
+
+fn out_of_memory(memory: Memory) -> Text {
+  "Undecided: the search ran out of memory, at {memory.allowed} MB. {advice(memory)}"
 }
 
 fn advice(memory: Memory) -> Str {
@@ -112,6 +116,21 @@ fn impossibility(puzzle: Puzzle, found: Obstacle) -> Text {
 
       """
   }
+}
+
+// Says that no hole was found for the last peg, above the survey that shows why. While any hole is
+// undecided, the peg may yet end there, so that isn't called impossible.
+pub fn no_ending(board: Board, marks: [Mark], memory: Memory) -> Text {
+  require marks.size == board.size()
+  proved require is_tidy(board.grid, board.places)
+
+  opening = if marks.has(:undecided) {
+    out_of_memory(memory)
+  } else {
+    "Impossible, wherever the last peg ends."
+  }
+
+  "{opening}\n\n{key(board)}{map(board, :which_last, marks)}{legend(marks)}"
 }
 
 // A map and the legend each begin with the blank line that sets them apart.
