@@ -266,9 +266,44 @@ def check_many_maps():
     assert seen == {mark for mark, *_ in MARKS}
 
 
+def check_any(grid, places, start, megabytes):
+    """Compares `--last any` with the runs that it stands for. Returns its exit code."""
+
+    def answer(last):
+        ran = run(grid, places, start, start, megabytes, ["--last", str(last)])[1]
+        return ran.returncode, ran.stdout
+
+    by_number = [answer(hole + 1) for hole in range(len(places))]
+    solved = [text for code, text in by_number if code == 0]
+    undecided = [text.splitlines()[0] for code, text in by_number if code == 3]
+    if solved:
+        expected = 0, solved[0]
+    elif undecided:
+        expected = 3, f"{undecided[0]}\n\n{answer('each')[1]}"
+    else:
+        expected = 1, f"Impossible, wherever the last peg ends.\n\n{answer('each')[1]}"
+    assert answer("any") == expected, f"{draw(places, start)}\nexpected:\n{expected}"
+    return expected[0]
+
+
+def check_many_endings():
+    rng = random.Random(3)
+    seen = set()
+    for grid, places in BOARDS + [square(1, 1), square(4, 4), centered("triangular", range(1, 6))]:
+        full = set(range(len(places))) - {rng.randrange(len(places))}
+        for start in (full, play_at_random(rng, all_jumps(grid, places), full, 6)):
+            seen |= {check_any(grid, places, start, megabytes) for megabytes in (0, 1)}
+    assert seen == {0, 1, 3}
+
+    # Hole 2 is undecided here, and hole 5 is solved.
+    grid, places = square(5, 8, lambda r, c: (r, c) not in {(2, 4), (3, 1), (3, 5), (3, 7)})
+    assert check_any(grid, places, set(range(36)) - {16, 27}, 1) == 0
+
+
 def main():
     check_small_puzzles()
     check_many_maps()
+    check_many_endings()
     check_survey()
     check_full_search_starts()
     rng = random.Random(1)

@@ -27,6 +27,7 @@ expect_text err 'no such file or folder'
 
 expect_exit 0 "$PROGRAM" --help
 expect_text out usage
+expect_text out '--last any'
 
 # Input that's far too long to be a puzzle is refused before it has all been read.
 { head -c 20000000 /dev/zero && touch all_was_read; } | expect_exit 2 "$PROGRAM"
@@ -130,6 +131,16 @@ expect_text out "? 5 undecided, out of memory"
 # A survey that can't write stops with 2.
 expect_exit 2 sh -c '"$PROGRAM" --last each row.txt > /dev/full'
 expect_text err "the output is incomplete"
+
+# So does --last any, whether it found jumps or not.
+for empty in 3 2; do
+  expect_exit 2 sh -c '"$PROGRAM" --empty $0 --last any row.txt > /dev/full' $empty
+  expect_text err "the output is incomplete"
+done
+
+# It says so if the machine left it less memory than was asked for.
+expect_exit 3 env STET_MEMORY=16M "$PROGRAM" --last any row.txt
+expect_text out "at 0 MB. That's all that this machine can spare."
 
 # This survey takes half a minute. Its key and its first map come long before its end, so it's still
 # writing when their reader leaves.
