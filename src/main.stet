@@ -6,7 +6,7 @@
 import cli
 import io
 import system
-import ./board { Jump, Puzzle, leads }
+import ./board { Hole, Jump, Puzzle, leads, only }
 import ./choice { Choice, LastChoice, is_chosen }
 import ./drawing
 import ./memory { Megabytes, max_file_kilobytes }
@@ -181,6 +181,34 @@ fn answer(puzzle: Puzzle, requested: Megabytes) -> u8 {
 
 fn answer_anywhere(puzzle: Puzzle, requested: Megabytes, budget: Budget) -> u8 {
   proved require drawing.is_tidy(puzzle.board.grid, puzzle.board.places)
+
+  // What's printed is what was found for this puzzle, worded as a single answer's jumps are.
+  claim before survey.find_ending(tried, allowed) { tried == puzzle and allowed == budget }
+  claim before io.write_stdout(output) {
+    last survey.find_ending returned ending and match ending {
+      :found(last, jumps) => report.states(output, choice.with_last(puzzle, last), :solved(jumps))
+      :not_found(marks) => any report.no_ending(board, shown) returned text {
+        board == puzzle.board and shown == marks and output == text.bytes
+      }
+    }
+  }
+
+  claim io.write_stdout.calls.size <= 1
+  claim io.write_stdout returned _ or result == exit_trouble
+  claim never uses Stdout except [io.write_stdout]
+
+  // The exit code is true too.
+  claim result != 0 or any last: Hole {
+    any jumps: List<Jump> { leads(puzzle.board, puzzle.start, jumps, only(last)) }
+  }
+
+  claim result != 1 or survey.never_leaves_one_peg(puzzle)
+  claim io.write_stdout failed _
+    or (last survey.find_ending returned ending
+      and result == match ending {
+        :found(_, _) => 0
+        :not_found(marks) => if marks.has(:undecided) { 3 } else { 1 }
+      })
 
   granted = report.Memory { requested, allowed: budget.search }
   ending = survey.find_ending(puzzle, budget)

@@ -123,6 +123,14 @@ fn impossibility(puzzle: Puzzle, found: Obstacle) -> Text {
 pub fn no_ending(board: Board, marks: [Mark], memory: Memory) -> Text {
   require marks.size == board.size()
   proved require is_tidy(board.grid, board.places)
+  claim any opening: Text {
+    result == "{opening}\n\n{key(board)}{map(board, :which_last, marks)}{legend(marks)}"
+      and if marks.has(:undecided) {
+        opening.starts_with("Undecided: the search ran out of memory")
+      } else {
+        opening == "Impossible, wherever the last peg ends."
+      }
+  }
 
   opening = if marks.has(:undecided) {
     out_of_memory(memory)

@@ -1,5 +1,5 @@
 // Tries each hole of a board in turn, and keeps a mark for each answer.
-import ./board { Board, Hole, Jump, Puzzle, leads }
+import ./board { Board, Hole, Jump, Puzzle, leads, only }
 import ./choice { has_all_but, has_only, with_empty, with_last }
 import ./memory { Megabytes }
 import ./obstacle { Obstacle, is_impossible }
@@ -96,8 +96,34 @@ pub fn Question.marks(self, puzzle: Puzzle, budget: Budget) -> List<Mark> {
 // Tries the holes in rising order, and stops at the first where the last peg is shown to end. An
 // undecided hole doesn't stop it. The marks are kept so that no puzzle has to be decided twice.
 pub fn find_ending(puzzle: Puzzle, budget: Budget) -> Ending {
+  // The jumps are that hole's own, and no lower hole is solved. The marks are the survey's.
+  claim if result is :found(last, jumps) {
+    last < puzzle.board.size()
+      and verdict_for(with_last(puzzle, last), budget) == :solved(jumps)
+      and every lower in 0..last {
+        verdict_for(with_last(puzzle, lower), budget) is not :solved(_)
+      }
+  }
+
+  claim if result is :not_found(marks) { not marks.has(:solved) }
+  claim if Question.which_last.marks(puzzle, budget) returns surveyed {
+    if result is :not_found(marks) { marks == surveyed }
+  }
+
+  // The jumps can be played. If there are none, and no hole is undecided, no game leaves one peg.
+  claim if result is :found(last, jumps) { leads(puzzle.board, puzzle.start, jumps, only(last)) }
+  claim if result is :not_found(marks) { marks.has(:undecided) or never_leaves_one_peg(puzzle) }
+
+  // It does no more work than the survey, and stops at the hole that it finds.
+  claim solver.decide.calls.size
+    == if result is :found(last, _) { last + 1 } else { puzzle.board.size() }
+
   var marks = List<Mark>()
   for last in 0..puzzle.board.size() {
+    invariant marks.size == last and every hole, mark in marks {
+      mark == mark_for(with_last(puzzle, hole), budget) and mark is not :solved
+    }
+
     verdict = verdict_for(with_last(puzzle, last), budget)
     if verdict is :solved(jumps) { return :found(last, jumps) }
     marks.push(mark_of(verdict))
@@ -123,6 +149,14 @@ fn mark_for(puzzle: Puzzle, budget: Budget) -> Mark {
 }
 
 fn verdict_for(puzzle: Puzzle, budget: Budget) -> Verdict {
+  // It's the solver's own verdict, with the whole budget.
+  claim before solver.decide(decided, allowed) {
+    decided == puzzle and allowed == budget.shortcut << 20
+  }
+
+  claim before search.run(_, allowed) { allowed == budget.search << 20 }
+  claim any solver.decide returned verdict { result == verdict }
+
   solver.decide(puzzle, budget.shortcut << 20, () => budget.search << 20)
 }
 
@@ -132,6 +166,10 @@ pub spec fn leave_nothing_out(board: Board, questions: [Question]) -> Bool {
     and every hole in 0..board.size() {
       any question in questions { question.names(hole) }
     }
+}
+
+pub spec fn never_leaves_one_peg(puzzle: Puzzle) -> Bool {
+  every last in 0..puzzle.board.size() { is_impossible(Puzzle { ..puzzle, finish: only(last) }) }
 }
 
 spec fn Question.names(self, hole: Int) -> Bool {
