@@ -83,6 +83,8 @@ proof fn first_shares_add_up(
   if bytes > 0 {
     byte = bytes - 1
     changed = with_byte(goal, byte, byte_of(pegs, byte))
+
+    // This byte's row holds what there is to spare if only this byte differs from the goal.
     prove rows[256 * byte + byte_of(pegs, byte)][lane]
       == to_spare(weights, direction, goal, changed)
     first_shares_add_up(rows, lane, weights, direction, goal, pegs, byte)
