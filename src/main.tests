@@ -195,15 +195,15 @@ test "an answer that rests on the search says so" with scenarios {
   })
 }
 
+const by_tallies =
+  "Impossible, by a complete search through tallies of the jumps. Its cases aren't shown."
+
 const no_short_proof =
   "No short proof was found: no parity class or pagoda function rules the puzzle out."
 
 test "an answer that rests on tallies says so, with no count" with scenarios {
   with_tool(() => {
-    expected = printed(1, [
-      "Impossible, by a complete search through tallies of the jumps. Its cases aren't shown.",
-      no_short_proof,
-    ])
+    expected = printed(1, [by_tallies, no_short_proof])
     puzzle = samples.one_to_one(samples.long_cross(), 2, 2)
     expect run_command("", input: samples.file_of(puzzle)) == expected
 
@@ -213,6 +213,31 @@ test "an answer that rests on tallies says so, with no count" with scenarios {
       ". . . . o/. . . . . . ./. . . . . . .",
     ) == expected
   })
+}
+
+test "tallies rule a puzzle out though it's drawn the hard way round" with scenarios {
+  with_tool(() => {
+    for (arguments, start, finish) in [
+      (
+        "--memory 16",
+        "o o o/o o o/o o o/o o o . o o o o o/o o o o o o o o o/o o o . o o o o o/o o o/o o ./o o o",
+        ". . ./o . ./. . ./. . . . . . . . ./. . . . . o . . ./. . . . . . . . ./. . ./. . ./. . .",
+      ),
+      (
+        "",
+        "o o o/o o o/o o o/o o o o o o o o o/o o . o o o . o o/o . o o o o o . o/o o o/o o o/o o o",
+        ". . ./. . ./. . ./. . . . . . . . ./. . o . . . o . ./. . . . . . . . ./. . ./. . ./. . .",
+      ),
+    ] {
+      file = "square\nstart\n{centered(start)}\nfinish\n{centered(finish)}\n"
+      expect run_command(arguments, input: file) == printed(1, [by_tallies, no_short_proof])
+    }
+  })
+}
+
+// Takes the rows of a drawing that's nine holes wide, with slashes between them.
+fn centered(rows: Str) -> Text {
+  rows.split('/').map(row => " ".repeat((17 - row.size) / 2) + row).join("\n")
 }
 
 test "an answer from the full search counts its positions" with scenarios {
