@@ -61,6 +61,48 @@ pub fn one_to_one(board: Board, vacancy: Int, survivor: Int) -> Puzzle {
   Puzzle { board, start: all_holes(board) ^ only(vacancy - 1), finish: only(survivor - 1) }
 }
 
+// Draws the puzzle each of the 8 or 12 ways round, beginning with the way that it is.
+pub fn ways_round(puzzle: Puzzle) -> List<Puzzle> {
+  var ways = List<Puzzle>()
+
+  // Where a step to the right goes, and where a step down goes, in rows and columns. On a
+  // triangular grid, the step down is also half a step to the right.
+  compass: List<(Int, Int)> = match puzzle.board.grid {
+    :square => [(0, 2), (1, 0), (0, -2), (-1, 0)]
+    :triangular => [(0, 2), (1, 1), (1, -1), (0, -2), (-1, -1), (-1, 1)]
+  }
+
+  for point, right in compass {
+    for side in [1, -1] {
+      ways.push(redrawn(puzzle, right, compass[(point + side).floor_mod(compass.size)]))
+    }
+  }
+
+  ways
+}
+
+fn redrawn(puzzle: Puzzle, right: (Int, Int), down: (Int, Int)) -> Puzzle {
+  Puzzle { board, start, finish } = puzzle
+  spots = board.places.map(place => {
+    downs = place.row - board.places[0].row
+    slant = if board.grid is :triangular { downs } else { 0 }
+    rights = (place.column - board.places[0].column - slant) / 2
+    (downs * down.0 + rights * right.0, downs * down.1 + rights * right.1)
+  })
+
+  top = spots.map(spot => spot.0).min() else panic("a board has no holes")
+  left = spots.map(spot => spot.1).min() else panic("a board has no holes")
+  var places = List<Place>(), new_start: Holes = 0, new_finish: Holes = 0
+  for hole, spot in spots.sorted() {
+    original = spots.find(spot) else panic("a hole was lost")
+    places.push(Place { row: spot.0 - top, column: spot.1 - left })
+    if has(start, original) { new_start |= only(hole) }
+    if has(finish, original) { new_finish |= only(hole) }
+  }
+
+  Puzzle { board: Board(board.grid, places), start: new_start, finish: new_finish }
+}
+
 // The makings of a puzzle of up to 16 holes, for tests to generate.
 pub data Seed { grid: Grid, width: Width, gaps: u16, start: u16, finish: u16, choices: List<u8> }
 

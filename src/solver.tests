@@ -1,4 +1,6 @@
-import ./samples { Seed, english, one_to_one, plain_reachable, rectangle, triangle }
+import random
+import ./board { Board, only }
+import ./samples { Seed, english, one_to_one, plain_reachable, rectangle, triangle, ways_round }
 
 test "every verdict agrees with the plain model" (seed: Seed) {
   puzzle = seed.puzzle()
@@ -48,4 +50,34 @@ test "a pagoda function comes before the census's verdict" {
   puzzle = one_to_one(samples.diamond(), 7, 13)
   expect shortcut.run(puzzle, 1 << 30) is some(:no_tally)
   expect decide(puzzle, 1 << 30, () => 1 << 30) is :blocked(:pagoda(_))
+}
+
+// Flipping lines of three keeps the parity classes, and leaves a finish that's hard to reach.
+fn scrambled(board: Board, edit rng: random.Rng) -> Puzzle {
+  var start = samples.all_holes(board)
+  for _ in 0..4 { start &= ~only(rng.below(board.size())) }
+  var finish = start
+  for _ in 0..60 { finish ^= board.jumps[rng.below(board.jumps.size)].holes() }
+  Puzzle { board, start, finish }
+}
+
+// The full search gets no memory, so whatever tallies don't rule out is undecided. A seed's board
+// is too small for the census's credit to matter.
+test "with the same memory, tallies rule a puzzle out every way round, or none" {
+  board = each(triangle(7), english())
+  var rng = random.new(1), ruled_out = 0
+  for _ in 0..150 {
+    ways = ways_round(scrambled(board, edit rng))
+    for memory in [1 << 19, 1 << 20, 1 << 21] {
+      verdict = decide(ways[0], memory, () => 0)
+      if verdict is :solved(_) | :blocked(_) { break }
+      for way in ways[1..] {
+        expect (decide(way, memory, () => 0) is :no_tally) == (verdict is :no_tally)
+      }
+
+      ruled_out += Int(verdict is :no_tally)
+    }
+  }
+
+  expect ruled_out >= 10
 }
