@@ -25,6 +25,8 @@
    number, with the same start and memory.
 10. If `--last any` solves no hole, its marks are exactly those that `--last each` gives, with the
     same start and memory.
+11. With the same memory, a puzzle is never ruled out through tallies one way round and undecided
+    another.
 
 ## Other rules
 - A drawn finish is one exact position. Only `--last any` asks for "one peg, anywhere".

@@ -1,10 +1,11 @@
 // Tries to decide a puzzle in a few milliseconds, before the full search begins. Scouts look for a
 // solution, and once the first few have failed, they take turns with a census of tallies.
 import random
-import ./board { Jump, Puzzle }
+import ./board { Board, Jump, Puzzle }
 import ./game { can_reach, impossible_without_a_game }
 import ./mover { Direction }
 import ./obstacle { is_impossible }
+import ./orientation
 import ./scout { Scout }
 import ./tally { Census }
 import ./terrain { Terrain }
@@ -47,9 +48,7 @@ pub fn run(puzzle: Puzzle, memory: Size) -> Outcome? {
 
   proof impossible_without_a_game(puzzle)
 
-  // On a small board, the full search is quicker than a wide scout.
-  worthwhile = (2 << (puzzle.board.size() / 3)).clamp(first_width, last_width)
-  widest = min(worthwhile, memory / bytes_per_width)
+  widest = widest_scout(puzzle.board, memory)
   var shortcut = Shortcut { puzzle, terrain: Terrain(puzzle.board), widest }
   var width = first_width, direction = Direction.forward, rng = random.new(0)
   while width <= widest {
@@ -60,7 +59,7 @@ pub fn run(puzzle: Puzzle, memory: Size) -> Outcome? {
     match Scout(puzzle, shortcut.terrain, puzzle.board.jumps, direction).run(narrowest, width) {
       :found(jumps) => return :solved(jumps)
       :cornered => break
-      :missed => shortcut.credit += shortcut.price(width)
+      :missed => shortcut.credit += price(puzzle, width)
     }
 
     if shortcut.spend_credit() is some(outcome) { return outcome }
@@ -71,9 +70,53 @@ pub fn run(puzzle: Puzzle, memory: Size) -> Outcome? {
   none
 }
 
-fn Shortcut.price(self, width: Size) -> Int {
-  credit_per_step * width * (@puzzle.start.count_ones() - @puzzle.finish.count_ones())
+// How long a census takes depends on the order of the holes. So this tries one on the puzzle each
+// way round, with all the credit that `run` could have earned. Then if `run` rules the puzzle out
+// one way round, this does so every way round.
+pub fn rules_out_some_way_round(puzzle: Puzzle, memory: Size) -> Bool {
+  claim if result { is_impossible(puzzle) }
+
+  proof impossible_without_a_game(puzzle)
+
+  allowance = most_credit(puzzle, memory)
+  if allowance < setup_price(puzzle.board) { return false }
+  for way in orientation.all(puzzle) {
+    var census = Census(way.puzzle), credit = allowance
+    match census.advance(way.puzzle.board, edit credit) {
+      :nothing_yet => {}
+      :promising(_) => return false  // It's a tally every way round, so no census can rule it out.
+      :no_tally => {
+        if not way.is_copy_of(puzzle) { panic("a turned puzzle failed its check") }
+        return true
+      }
+    }
+  }
+
+  false
 }
+
+// On a small board, the full search is quicker than a wide scout.
+fn widest_scout(board: Board, memory: Size) -> Size {
+  worthwhile = (2 << (board.size() / 3)).clamp(first_width, last_width)
+  min(worthwhile, memory / bytes_per_width)
+}
+
+// What the census is owed if every scout misses.
+fn most_credit(puzzle: Puzzle, memory: Size) -> Int {
+  var credit = 0, width = first_width
+  while width <= widest_scout(puzzle.board, memory) {
+    credit += price(puzzle, width)
+    width *= 2
+  }
+
+  credit
+}
+
+fn price(puzzle: Puzzle, width: Size) -> Int {
+  credit_per_step * width * (puzzle.start.count_ones() - puzzle.finish.count_ones())
+}
+
+fn setup_price(board: Board) -> Int { setup_per_entry * board.size() * board.jumps.size }
 
 fn Shortcut.spend_credit(edit self) -> Outcome? {
   proved require @has_lost_nothing()
@@ -81,9 +124,7 @@ fn Shortcut.spend_credit(edit self) -> Outcome? {
   claim if result is some(:no_tally) { not can_reach(@puzzle.board, @puzzle.start, @puzzle.finish) }
 
   board = @puzzle.board
-  if @census is none and @credit >= setup_per_entry * board.size() * board.jumps.size {
-    @census = Census(@puzzle)
-  }
+  if @census is none and @credit >= setup_price(board) { @census = Census(@puzzle) }
 
   loop {
     edit census = @census else return none
@@ -99,7 +140,7 @@ fn Shortcut.spend_credit(edit self) -> Outcome? {
 fn Shortcut.put_in_order(edit self, jumps: [Jump]) -> List<Jump>? {
   width = min(@ordering_width, @widest)
   for direction in Direction.all {
-    @credit -= @price(width)
+    @credit -= price(@puzzle, width)
     match Scout(@puzzle, @terrain, jumps, direction).run(width, width) {
       :found(solution) => return solution
       :cornered => return none

@@ -33,6 +33,11 @@ pub fn decide(puzzle: Puzzle, memory: Size, to_spare: fn() -> Size) -> Verdict {
     parity.find(puzzle) is none and pagoda.find(puzzle.board, puzzle.start, puzzle.finish) is none
   }
 
+  // It isn't left to the full search if a census rules it out some other way round.
+  claim if result is :exhausted(_) | :undecided {
+    not shortcut.rules_out_some_way_round(puzzle, memory)
+  }
+
   // The puzzle is undecided exactly if the full search ran out of memory.
   claim (result is :undecided) == search.run returned :out_of_memory
 
@@ -45,7 +50,10 @@ pub fn decide(puzzle: Puzzle, memory: Size, to_spare: fn() -> Size) -> Verdict {
     return blocked(puzzle, :pagoda(weights))
   }
 
-  if early is some(:no_tally) { return :no_tally }
+  if early is some(:no_tally) or shortcut.rules_out_some_way_round(puzzle, memory) {
+    return :no_tally
+  }
+
   match search.run(puzzle, to_spare()) {
     :solved(jumps) => solved(puzzle, jumps)
     :exhausted(positions) => :exhausted(positions)

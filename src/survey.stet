@@ -85,7 +85,7 @@ pub fn Question.puzzle_at(self, puzzle: Puzzle, hole: Hole) -> Puzzle {
 }
 
 // The puzzles are decided one at a time, so that each has all of the memory. Even those that mirror
-// each other are, since a search can give them different reasons, or run out of memory on just one.
+// each other are, since the full search can run out of memory on just one.
 pub fn Question.marks(self, puzzle: Puzzle, budget: Budget) -> List<Mark> {
   claim result.size == puzzle.board.size()
     and every hole, mark in result { mark == mark_for(@puzzle_at(puzzle, hole), budget) }

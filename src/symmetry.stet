@@ -16,7 +16,7 @@ pub const max_symmetries = 12
 pub type Symmetry = List<Hole>
 
 // Coordinates along two of the grid's axes, with the same scale.
-data Point { u: Int, v: Int }
+pub data Point { u: Int, v: Int }
 
 // The identity comes first.
 pub fn find(puzzle: Puzzle) -> List<Symmetry> {
@@ -58,7 +58,7 @@ pub fn find(puzzle: Puzzle) -> List<Symmetry> {
   symmetries
 }
 
-fn point_at(grid: Grid, place: Place) -> Point {
+pub fn point_at(grid: Grid, place: Place) -> Point {
   match grid {
     :square => Point { u: 2 * place.row, v: place.column }
     :triangular => Point { u: 2 * place.row, v: place.column - place.row }
@@ -66,7 +66,7 @@ fn point_at(grid: Grid, place: Place) -> Point {
 }
 
 // Rotates by a quarter or a sixth of a circle.
-fn turn(grid: Grid, point: Point) -> Point {
+pub fn turn(grid: Grid, point: Point) -> Point {
   match grid {
     :square => Point { u: point.v, v: -point.u }
     :triangular => Point { u: point.u + point.v, v: -point.u }
@@ -74,7 +74,7 @@ fn turn(grid: Grid, point: Point) -> Point {
 }
 
 // Slides the points so that the least of each coordinate is 0.
-fn in_corner(points: [Point]) -> List<Point> {
+pub fn in_corner(points: [Point]) -> List<Point> {
   least_u = points.map(point => point.u).min() else return []
   least_v = points.map(point => point.v).min() else return []
   points.map(point => Point { u: point.u - least_u, v: point.v - least_v })
@@ -108,7 +108,7 @@ fn takes_jumps_to_jumps(board: Board, mirror: Shuffle) -> Bool {
   board.jumps.all(jump => board.jumps.has(source_of(mirror, jump)))
 }
 
-fn source_of(mirror: Shuffle, jump: Jump) -> Jump {
+pub fn source_of(mirror: Shuffle, jump: Jump) -> Jump {
   Jump {
     from: mirror.sources[jump.from],
     over: mirror.sources[jump.over],
@@ -116,7 +116,7 @@ fn source_of(mirror: Shuffle, jump: Jump) -> Jump {
   }
 }
 
-fn undoes(second: Shuffle, first: Shuffle) -> Bool {
+pub fn undoes(second: Shuffle, first: Shuffle) -> Bool {
   every hole in 0..max_holes { first.sources[second.sources[hole]] == hole }
 }
 

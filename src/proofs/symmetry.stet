@@ -48,7 +48,7 @@ proof fn images_share_their_least(board: Board, mirrors: [Shuffle], mirror: Shuf
   image_is_undone(mirror, inverse, pegs)
 }
 
-proof fn image_of_a_jump(
+pub proof fn image_of_a_jump(
   mirror: Shuffle,
   inverse: Shuffle,
   jump: Jump,
