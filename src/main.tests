@@ -170,6 +170,122 @@ test "a pagoda function is drawn" with scenarios {
   })
 }
 
+const piece_opening =
+  "Impossible, by counting pegs in one piece of the board. Its holes are marked x:"
+
+const piece_rule =
+  "Every jump touches three marked holes or none, and leaves a peg, so they can't all be emptied."
+
+test "a piece that would have to be emptied is drawn, with any memory" with scenarios {
+  with_tool(() => {
+    file = "square\nstart\no . o o .\no o . o o\nfinish\n. . o . .\n. . . . .\n"
+    for arguments in ["--memory 0", ""] {
+      expect run_command(arguments, input: file) == printed(1, [
+        piece_opening,
+        "",
+        "  . . . . .",
+        "  x x x x x",
+        "",
+        piece_rule,
+        "This was checked for all 12 possible jumps.",
+        "The count is 4 at the start and 0 at the finish.",
+      ])
+    }
+  })
+}
+
+test "of several such pieces, the one with the lowest hole is drawn" with scenarios {
+  with_tool(() => {
+    expect run_square(". . .//. o o o//o o o .//o o o o", ". . .//. . . .//. . . .//. . . o")
+      == printed(1, [
+        piece_opening,
+        "",
+        "  . . .",
+        "",
+        "  x x x x",
+        "",
+        "  . . . .",
+        "",
+        "  . . . .",
+        "",
+        piece_rule,
+        "This was checked for all 14 possible jumps.",
+        "The count is 3 at the start and 0 at the finish.",
+      ])
+  })
+}
+
+test "a board in pieces can be solved, if each that has a peg keeps one" with scenarios {
+  with_tool(() => {
+    expect run_square(". . .//o o .//o o o", ". . .//. . o//o o o") == printed(0, [
+      "Solved in 1 jump. The holes are numbered like this:",
+      "",
+      "  1 2 3",
+      "",
+      "  4 5 6",
+      "",
+      "  7 8 9",
+      "",
+      " 1. 4 over 5 to 6",
+    ])
+  })
+}
+
+test "a large board in two pieces can't end with one peg" with scenarios {
+  with_tool(() => {
+    file = "square\nstart\n. o o o o o\n" + "o o o o o o\n".repeat(5) + "\n" + "o o o o\n".repeat(3)
+    proof_text = """
+      {piece_opening}
+
+      {"  . . . . . .\n".repeat(6)}
+      {"  x x x x\n".repeat(3)}
+      {piece_rule}
+      This was checked for all 116 possible jumps.
+      The count is 12 at the start and 0 at the finish.
+
+      """
+    survey_text = """
+      Impossible, wherever the last peg ends.
+
+      The holes are numbered like this:
+
+         1   2   3   4   5   6
+         7   8   9  10  11  12
+        13  14  15  16  17  18
+        19  20  21  22  23  24
+        25  26  27  28  29  30
+        31  32  33  34  35  36
+
+        37  38  39  40
+        41  42  43  44
+        45  46  47  48
+
+      Where the last peg can end:
+
+        c . . c . .
+        . . . . . .
+        . . . . . .
+        c . . c . .
+        . . . . . .
+        . . . . . .
+
+        . . . .
+        . . . .
+        . . . .
+
+      c 4 impossible, by counting pegs
+      . 44 impossible, by a parity class
+
+      """
+    for memory in ["--memory 0 ", ""] {
+      expect run_command("{memory}--last 1", input: file)
+        == CommandResult { exit_code: 1, stdout: proof_text }
+      expect run_command("{memory}--last any", input: file)
+        == CommandResult { exit_code: 1, stdout: survey_text }
+    }
+  })
+}
+
 test "a solution is listed below a key to the holes" with scenarios {
   with_tool(() => {
     expect run_square("o o ./    o/    .", ". . ./    ./    o") == printed(0, [
