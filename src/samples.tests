@@ -161,6 +161,22 @@ fn hole_at(board: Board, row: Int, column: Int) -> Int? {
   board.places.find_where(place => place.row == row and place.column == column)
 }
 
+// Lists the board's pieces, by their lowest holes. Each hole starts with a label of its own, and
+// the holes of any jump then take the least of theirs.
+pub fn plain_pieces(board: Board) -> List<Holes> {
+  var labels = List.filled_by(board.size(), hole => hole)
+  for _ in 0..board.size() {
+    for jump in board.jumps {
+      least = min(labels[jump.from], min(labels[jump.over], labels[jump.to]))
+      for hole in [jump.from, jump.over, jump.to] { labels[hole] = least }
+    }
+  }
+
+  var pieces = List.filled(board.size(), u64(0))
+  for hole, label in labels { pieces[label] |= only(hole) }
+  pieces.filter(piece => piece != 0)
+}
+
 // Every position that can be reached from the start, including itself.
 pub fn plain_reachable(board: Board, start: Holes) -> Set<Holes> {
   var seen = Set.of([start]), waiting: List<Holes> = [start]

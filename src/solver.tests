@@ -52,6 +52,15 @@ test "a pagoda function comes before the census's verdict" {
   expect decide(puzzle, 1 << 30, () => 1 << 30) is :blocked(:pagoda(_))
 }
 
+test "a puzzle that would empty a piece has a short proof, with no memory" (seed: Seed) {
+  seeded = seed.puzzle()
+  for cleared in samples.plain_pieces(seeded.board) {
+    if seeded.start & cleared == 0 { continue }
+    puzzle = Puzzle { ..seeded, finish: seeded.finish & ~cleared }
+    expect decide(puzzle, 0, () => 0) is :blocked(_)
+  }
+}
+
 // Flipping lines of three keeps the parity classes, and leaves a finish that's hard to reach.
 fn scrambled(board: Board, edit rng: random.Rng) -> Puzzle {
   var start = samples.all_holes(board)
