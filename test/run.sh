@@ -66,8 +66,8 @@ expect_exit 1 env STET_MEMORY=64M "$PROGRAM" diamond.txt
 expect_text out "Impossible, by a complete search through tallies of the jumps."
 expect_exit 3 env STET_MEMORY=16M "$PROGRAM" diamond.txt
 
-# Only the full search decides this one, with layers large enough to be pruned and shared out.
-cat > tight.txt <<'END'
+# With 16 MB, a census only rules this one out when it's turned or mirrored.
+cat > turned.txt <<'END'
 square
 
 start
@@ -88,9 +88,28 @@ o . o o o . .
     . . .
     . . o
 END
+expect_exit 1 "$PROGRAM" --memory 16 turned.txt
+expect_text out "Impossible, by a complete search through tallies of the jumps."
+expect_exit 3 "$PROGRAM" --memory 1 turned.txt
+
+# This one has a tally, so only the full search decides it, with layers large enough to be pruned
+# and shared out.
+cat > tight.txt <<'END'
+square
+
+start
+o o o o o o . . o o o o
+o o o o o o o o o o o o
+o o o o o o o . o . o o
+
+finish
+. . . o . o . . o . . .
+. . o o . . o . . o . .
+. o . . . . o o o . . o
+END
 for cores in 1 4; do
   expect_exit 1 env STET_CORES=$cores "$PROGRAM" --memory 16 tight.txt
-  expect_text out "through 188,630 positions"
+  expect_text out "through 247,363 positions"
   expect_exit 3 env STET_CORES=$cores "$PROGRAM" --memory 1 tight.txt
 done
 
