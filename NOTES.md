@@ -11,7 +11,7 @@
    one leaves exactly the finish.
 2. A puzzle that can be solved is never called impossible.
 3. A printed proof stands up to checking by hand. A weighting holds for every possible jump on the
-   board, and so does a parity class.
+   board, and so does a parity class or a piece.
 4. Running out of memory is reported as undecided, and never as impossible.
 5. The board that's solved is the one that I drew. A drawing that's unclear is refused. A file
    never gets a verdict if a comment below the line `start` has nothing but `#`, `o`, `.` and white
@@ -32,8 +32,9 @@
 - A drawn finish is one exact position. Only `--last any` asks for "one peg, anywhere".
 - A puzzle whose start is its finish is solved in 0 jumps.
 - If several short proofs apply, the first of these is printed: counting pegs, no first jump, no
-  last jump, a parity class, a pagoda function. Any of them comes before the census's answer or the
-  full search's.
+  last jump, a parity class, a pagoda function, a piece. Any of them comes before the census's answer
+  or the full search's.
+- A hole that no jump touches is a piece by itself.
 - The census's answer always names tallies, even if its first and last jumps left it none to count.
 - With little memory, the census may not run or finish, so the same puzzle can be ruled out by the full
   search instead, and its answer then says so.

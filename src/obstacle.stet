@@ -1,9 +1,10 @@
 // Short proofs that a puzzle is impossible. Other modules propose them, and this one decides
 // whether they hold.
 import ./board {
-  Board, Holes, Jump, Puzzle, has, is_legal, is_straight, leads, max_holes, total, total_after_jump,
+  Board, Hole, Holes, Jump, Puzzle, has, is_legal, is_straight, leads, max_holes, only, total,
+  total_after_jump,
 }
-import ./game { is_made, move_removes_one_peg }
+import ./game { has_is_a_mask, is_made, move_removes_one_peg }
 
 // A number for each hole.
 pub type Weights = List<Int>
@@ -14,6 +15,7 @@ pub type Obstacle =
   | no_last_jump     // no jump can leave the finish behind
   | parity(Weights)  // no jump changes whether the total is odd, but the puzzle needs that
   | pagoda(Weights)  // no jump increases the total, but the puzzle needs that
+  | piece(Holes)     // no jump takes the last peg from these holes, but the puzzle needs that
 
 // Adds up the weights of the holes that have pegs.
 pub fn weigh(weights: [Int], pegs: Holes) -> Int {
@@ -43,6 +45,15 @@ fn is_parity_class(board: Board, weights: [Int]) -> Bool {
   weights.size == board.size()
     and weights.all(weight => weight is 0 | 1)
     and board.jumps.all(jump => gain(weights, jump) % 2 == 0)
+}
+
+// Whether the holes are all on the board, and every jump touches three of them or none.
+fn is_piece(board: Board, holes: Holes) -> Bool {
+  claim result == (are_on(board, holes) and touches_three_or_none(board, holes))
+
+  (every hole in board.size()..max_holes { not has(holes, hole) }) and board.jumps.all(jump => {
+    has(holes, jump.from) == has(holes, jump.over) and has(holes, jump.over) == has(holes, jump.to)
+  })
 }
 
 fn gain(weights: [Int], jump: Jump) -> Int {
@@ -99,6 +110,16 @@ pub fn Obstacle.blocks(self, puzzle: Puzzle) -> Bool {
 
       weigh(weights, start) < weigh(weights, finish)
     }
+    :piece(holes) => {
+      if not is_piece(board, holes) { return false }
+      prove every jumps: List<Jump> {
+        if leads(board, start, jumps, finish) and start & holes != 0 { finish & holes != 0 }
+      } by {
+        piece_keeps_a_peg(board, holes, start, jumps, finish)
+      }
+
+      start & holes != 0 and finish & holes == 0
+    }
   }
 }
 
@@ -125,6 +146,22 @@ pub spec fn Obstacle.is_true_of(self, puzzle: Puzzle) -> Bool {
     :pagoda(weights) => weights.size == board.size()
       and never_gains(board, weights)
       and total(weights, start) < total(weights, finish)
+    :piece(holes) => are_on(board, holes)
+      and touches_three_or_none(board, holes)
+      and start & holes != 0
+      and finish & holes == 0
+  }
+}
+
+spec fn are_on(board: Board, holes: Holes) -> Bool {
+  every hole: Hole { hole < board.size() or not has(holes, hole) }
+}
+
+spec fn touches_three_or_none(board: Board, holes: Holes) -> Bool {
+  every jump: Jump {
+    if is_straight(board.grid, board.places, jump) {
+      Int(has(holes, jump.from)) + Int(has(holes, jump.over)) + Int(has(holes, jump.to)) is 0 | 3
+    }
   }
 }
 
@@ -210,4 +247,23 @@ proof fn total_never_rises(
     total_after_jump(board, weights, pegs, jumps[0])
     total_never_rises(board, weights, jumps[0].play(pegs), jumps[1..], finish)
   }
+}
+
+proof fn piece_keeps_a_peg(board: Board, holes: Holes, pegs: Holes, jumps: [Jump], finish: Holes) {
+  require touches_three_or_none(board, holes)
+  claim if leads(board, pegs, jumps, finish) and pegs & holes != 0 { finish & holes != 0 }
+
+  if jumps.size > 0 and leads(board, pegs, jumps, finish) {
+    jump = jumps[0]
+    has_is_a_mask(holes, jump.from)
+    has_is_a_mask(holes, jump.over)
+    has_is_a_mask(holes, jump.to)
+    masks_leave_a_peg(holes, pegs, only(jump.from), only(jump.over), only(jump.to))
+    piece_keeps_a_peg(board, holes, jump.play(pegs), jumps[1..], finish)
+  }
+}
+
+proof fn masks_leave_a_peg(holes: Holes, pegs: Holes, from: Holes, over: Holes, to: Holes) {
+  require holes & to != 0 or (holes & from == 0 and holes & over == 0)
+  claim if pegs & holes != 0 { ((pegs & ~from & ~over) | to) & holes != 0 } by bits
 }

@@ -31,3 +31,13 @@ test "a weighting has to hold for every jump, and favor the finish" {
   expect not Obstacle.pagoda([0, 1, 1, 1, 1]).blocks(puzzle)
   expect not Obstacle.pagoda([0, 1, 1, 1]).blocks(puzzle)
 }
+
+test "a piece has to hold for every jump, and lose all of its pegs" {
+  puzzle = row("o o ./o o .", ". . o/. . .")
+  expect Obstacle.piece(0b111_000).blocks(puzzle)
+  for holes in [u64(0), 0b011_000, 0b111_001, 0b000_111, 0b111_111, 0b1_111_000] {
+    expect not Obstacle.piece(holes).blocks(puzzle)
+  }
+
+  expect not Obstacle.piece(0b111_000).blocks(row("o o ./. . .", ". . o/. . ."))
+}

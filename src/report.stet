@@ -1,5 +1,5 @@
 // Words a verdict, with all that a reader needs to check it, or the parts of a survey.
-import ./board { Board, Jump, Puzzle, total }
+import ./board { Board, Holes, Jump, Puzzle, has, total }
 import ./drawing { is_tidy }
 import ./obstacle { Obstacle, weigh }
 import ./picture { draw, is_picture }
@@ -115,8 +115,26 @@ fn impossibility(puzzle: Puzzle, found: Obstacle) -> Text {
       The total is {weigh(weights, start)} at the start and {weigh(weights, finish)} at the finish.
 
       """
+    :piece(holes) => """
+      Impossible, by counting pegs in one piece of the board. Its holes are marked x:
+
+      {draw_marked(board, holes)}
+      Every jump touches three marked holes or none, and leaves a peg, so they can't all be emptied.
+      {checked}
+      The count is {pegs_in(holes, start)} at the start and {pegs_in(holes, finish)} at the finish.
+
+      """
   }
 }
+
+fn draw_marked(board: Board, holes: Holes) -> Text {
+  proved require is_tidy(board.grid, board.places)
+  claim is_picture(result, board.places, marks_for(board, holes))
+
+  draw(board, List.filled_by(board.size(), hole => if has(holes, hole) { "x" } else { "." }))
+}
+
+fn pegs_in(holes: Holes, pegs: Holes) -> Int { (pegs & holes).count_ones() }
 
 // Says that no hole was found for the last peg, above the survey that shows why. While any hole is
 // undecided, the peg may yet end there, so that isn't called impossible.
@@ -226,7 +244,17 @@ spec fn states_obstacle(text: [u8], puzzle: Puzzle, found: Obstacle) -> Bool {
     :pagoda(weights) => text.starts_with("Impossible, by a pagoda function")
       and has_picture(text, board, weights.map(weight => signed_decimal(weight)))
       and ends_with_totals(text, puzzle, weights)
+    :piece(holes) => text.starts_with("Impossible, by counting pegs in one piece")
+      and has_picture(text, board, marks_for(board, holes))
+      and text.ends_with(
+        " is {(start & holes).count_ones()} at the start"
+          + " and {(finish & holes).count_ones()} at the finish.\n"
+      )
   }
+}
+
+spec fn marks_for(board: Board, holes: Holes) -> [[u8]] {
+  range_list(0, board.size()).map(hole => if has(holes, hole) { "x" } else { "." })
 }
 
 spec fn has_picture(text: [u8], board: Board, labels: [[u8]]) -> Bool {

@@ -3,6 +3,7 @@ import ./board { Jump, Puzzle, leads }
 import ./obstacle { Obstacle, is_impossible }
 import ./pagoda
 import ./parity
+import ./piece
 import ./search
 import ./shortcut
 import ./tally { Census }
@@ -33,6 +34,14 @@ pub fn decide(puzzle: Puzzle, memory: Size, to_spare: fn() -> Size) -> Verdict {
     parity.find(puzzle) is none and pagoda.find(puzzle.board, puzzle.start, puzzle.finish) is none
   }
 
+  // A piece comes after the other short proofs, and before any search's answer.
+  claim if result is :blocked(:piece(_)) {
+    find_simple_obstacle(puzzle) is none
+      and pagoda.find(puzzle.board, puzzle.start, puzzle.finish) is none
+  }
+
+  claim if result is :no_tally | :exhausted(_) | :undecided { piece.find_emptied(puzzle) is none }
+
   // It isn't left to the full search if a census rules it out some other way round.
   claim if result is :exhausted(_) | :undecided {
     not shortcut.rules_out_some_way_round(puzzle, memory)
@@ -44,12 +53,15 @@ pub fn decide(puzzle: Puzzle, memory: Size, to_spare: fn() -> Size) -> Verdict {
   if find_simple_obstacle(puzzle) is some(found) { return blocked(puzzle, found) }
 
   // A puzzle that's been solved has no pagoda function against it, and those are slow to look for.
-  early = shortcut.run(puzzle, memory)
+  // One with an emptied piece can't be solved, but a pagoda function is still printed first.
+  emptied = piece.find_emptied(puzzle)
+  early = if emptied is none { shortcut.run(puzzle, memory) } else { none }
   if early is some(:solved(jumps)) { return solved(puzzle, jumps) }
   if pagoda.find(puzzle.board, puzzle.start, puzzle.finish) is some(weights) {
     return blocked(puzzle, :pagoda(weights))
   }
 
+  if emptied is some(holes) { return blocked(puzzle, :piece(holes)) }
   if early is some(:no_tally) or shortcut.rules_out_some_way_round(puzzle, memory) {
     return :no_tally
   }

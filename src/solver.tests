@@ -90,3 +90,9 @@ test "with the same memory, tallies rule a puzzle out every way round, or none" 
 
   expect ruled_out >= 10
 }
+
+test "a pagoda function comes before a piece" {
+  puzzle = samples.drawn(:square, "o o . . . .//o . . o", ". . . . . o//. . . .")
+  expect piece.find_emptied(puzzle) is not none
+  expect decide(puzzle, 0, () => 0) is :blocked(:pagoda(_))
+}

@@ -10,7 +10,7 @@ import ./symmetry { are_alike }
 // These are in the legend's order.
 pub table Mark | symbol: Str | words: Str {
   solved       | "o"         | "solved"
-  too_few_pegs | "c"         | "impossible, by counting pegs"
+  counting     | "c"         | "impossible, by counting pegs"
   no_jump      | "j"         | "impossible, with no first or last jump"
   parity       | "."         | "impossible, by a parity class"
   pagoda       | "p"         | "impossible, by a pagoda function"
@@ -19,13 +19,13 @@ pub table Mark | symbol: Str | words: Str {
 }
 
 pub table mark_of(verdict: Verdict) -> Mark {
-  :solved(_)                 => :solved
-  :blocked(:too_few_pegs)    => :too_few_pegs
+  :solved(_)                                     => :solved
+  :blocked(:too_few_pegs) or :blocked(:piece(_)) => :counting
   :blocked(:no_first_jump) or :blocked(:no_last_jump) => :no_jump
-  :blocked(:parity(_))       => :parity
-  :blocked(:pagoda(_))       => :pagoda
-  :no_tally or :exhausted(_) => :searched
-  :undecided                 => :undecided
+  :blocked(:parity(_))                           => :parity
+  :blocked(:pagoda(_))                           => :pagoda
+  :no_tally or :exhausted(_)                     => :searched
+  :undecided                                     => :undecided
 }
 
 // What one map answers.
@@ -185,7 +185,9 @@ spec fn Question.is_shared_fairly(self, board: Board) -> Bool {
 spec fn Mark.is_true_of(self, puzzle: Puzzle) -> Bool {
   (self is :solved | :undecided or is_impossible(puzzle)) and match self {
     :solved => any jumps: List<Jump> { leads(puzzle.board, puzzle.start, jumps, puzzle.finish) }
-    :too_few_pegs => Obstacle.too_few_pegs.is_true_of(puzzle)
+    :counting => any found: Obstacle {
+      found is :too_few_pegs | :piece(_) and found.is_true_of(puzzle)
+    }
     :no_jump =>
       Obstacle.no_first_jump.is_true_of(puzzle) or Obstacle.no_last_jump.is_true_of(puzzle)
     :parity => any found: Obstacle { found is :parity(_) and found.is_true_of(puzzle) }

@@ -41,6 +41,14 @@ def all_jumps(grid, places):
     return [line for line in lines if None not in line]
 
 
+def pieces(places, jumps):
+    found = [{hole} for hole in range(len(places))]
+    for jump in jumps:
+        joined = set().union(*(piece for piece in found if piece & set(jump)))
+        found = [piece for piece in found if not piece & joined] + [joined]
+    return sorted(found, key=min)
+
+
 def draw(places, pegs):
     rows = [""] * (places[-1][0] + 1)
     for hole, (r, c) in enumerate(places):
@@ -79,6 +87,11 @@ def run(grid, places, start, finish, megabytes, options=()):
     return puzzle, subprocess.run(command, input=puzzle, capture_output=True, text=True)
 
 
+def labels_in(proof):
+    """Only the picture's rows are indented. It has blank ones if the board does."""
+    return " ".join(re.findall(r"(?m)^ .*", proof)).split()
+
+
 def check(grid, places, start, finish, megabytes=16):
     """Returns the kind of answer that the program gave."""
     puzzle, ran = run(grid, places, start, finish, megabytes)
@@ -86,6 +99,8 @@ def check(grid, places, start, finish, megabytes=16):
     jumps = all_jumps(grid, places)
     kind = re.match(r"Solved|Undecided|Impossible(, by a \w+)?|", ran.stdout)[0]
     assert ran.returncode == {"Solved": 0, "Undecided": 3}.get(kind, 1) and kind, context
+    emptied = [piece for piece in pieces(places, jumps) if piece & start and not piece & finish]
+    assert not (emptied and kind.endswith(("Solved", "Undecided", "complete"))), context
 
     if kind == "Solved":
         pegs = start
@@ -95,7 +110,7 @@ def check(grid, places, start, finish, megabytes=16):
             pegs = pegs - {a, b} | {c}
         assert pegs == finish, context
     elif kind.endswith(("parity", "pagoda")):
-        labels = ran.stdout.split("\n\n")[1].split()
+        labels = labels_in(ran.stdout)
         weights = [int({"x": 1, ".": 0}.get(label, label)) for label in labels]
         before, after = (sum(weights[hole] for hole in pegs) for pegs in (start, finish))
         assert len(weights) == len(places), context
@@ -107,6 +122,14 @@ def check(grid, places, start, finish, megabytes=16):
         else:
             assert all(weights[c] <= weights[a] + weights[b] for a, b, c in jumps), context
             assert before < after, context
+    elif ran.stdout.startswith("Impossible, by counting pegs in one piece"):
+        kind = "Impossible, by a piece"
+        labels = labels_in(ran.stdout)
+        piece = {hole for hole, label in enumerate(labels) if label == "x"}
+        assert len(labels) == len(places) and piece == emptied[0], context
+        assert all(len(piece & set(jump)) in (0, 3) for jump in jumps), context
+        assert f"all {len(jumps)} possible jumps" in ran.stdout, context
+        assert f"is {len(start & piece)} at the start and 0 at the finish" in ran.stdout, context
     elif kind == "Impossible":
         assert is_true(ran.stdout, jumps, start, finish), context
     return kind
@@ -194,6 +217,21 @@ def check_small_puzzles():
         for start in positions:
             for finish in positions:
                 check(grid, places, start, finish)
+
+
+def check_boards_in_pieces():
+    """Ends with one peg on boards of up to 64 holes, where more than one piece has pegs."""
+    hexagon = centered("triangular", [5, 6, 7, 8, 9, 8, 7, 6, 5])[1]
+    for grid, places in [
+        square(2, 32),
+        square(9, 8, lambda r, c: r != 4),
+        ("triangular", [(r + 2 * (r > 3), c) for r, c in hexagon]),
+    ]:
+        holes = range(len(places))
+        start = set(holes) - {2, len(places) - 1}
+        kinds = {check(grid, places, start, {last}, 1024 * (last % 2)) for last in holes}
+        kinds |= {check(grid, places, start - {a}, {0}, 0) for a in holes}
+        assert "Impossible, by a piece" in kinds, (draw(places, start), kinds)
 
 
 # Each mark, its words in a legend, and how its puzzle's own answer begins.
@@ -302,6 +340,7 @@ def check_many_endings():
 
 def main():
     check_small_puzzles()
+    check_boards_in_pieces()
     check_many_maps()
     check_many_endings()
     check_survey()
