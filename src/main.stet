@@ -91,18 +91,29 @@ fn main() -> u8 {
 
   // Nothing else is printed, and the exit code is the answer's or the survey's.
   claim answer.calls.size + answer_anywhere.calls.size + print_survey.calls.size <= 1
-  claim never uses Stdout except [answer, answer_anywhere, print_survey, cli.read, cli.report]
+  claim never uses Stdout except [
+    answer,
+    answer_anywhere,
+    print_survey,
+    print_help,
+    cli.read,
+    cli.report,
+  ]
+  claim before print_help(_) { cli.read<Options> failed _ }
   claim every answer returned code { result == code }
   claim every answer_anywhere returned code { result == code }
   claim every print_survey returned code { result == code }
-  claim if print_survey failed _ { result == exit_trouble }
+  claim if print_survey failed _ or io.write_stdout failed _ { result == exit_trouble }
   claim not drawing.parse returned _
     or answer called
     or answer_anywhere called
     or print_survey called
     or (choice.apply failed _ and result == exit_trouble)
 
-  options = cli.read<Options>("pegjump") catch e { return cli.report(e) }
+  options = cli.read<Options>("pegjump", prints_help: false) catch e {
+    return if e.reason is :help { print_help(e.help) } else { cli.report(e) }
+  }
+
   file = io.reader_or_stdin(options.file?.path()).read_all(max_file_kilobytes << 10) catch e {
     if e.reason is :too_large {
       return io.report(exit_trouble, "pegjump: a puzzle can have at most {max_file_kilobytes} KB")
@@ -145,6 +156,12 @@ fn report_lost_output(problem: io.Error) -> u8 {
   claim result == exit_trouble
 
   io.report(exit_trouble, "pegjump: the output is incomplete: {problem}")
+}
+
+// If the library printed this, a failed write would exit with 101.
+fn print_help(lines: [LogLine]) -> u8 {
+  io.write_stdout(lines.map(line => "{line}\n").join("")) catch e { return report_lost_output(e) }
+  0
 }
 
 fn answer(puzzle: Puzzle, requested: Megabytes) -> u8 {

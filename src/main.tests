@@ -31,6 +31,22 @@ test "bad input exits with 2" with scenarios {
   })
 }
 
+test "--help prints the options" with scenarios {
+  with_tool(() => {
+    expect run_command("--help") == printed(0, [
+      "usage: pegjump [options] [FILE]",
+      "Solves the peg-jumping puzzle that's drawn in FILE or on standard input, or shows that it's",
+      "impossible. Exits with 0 if it's solved, 1 if it's impossible, 2 for bad input and 3 if it's",
+      "undecided. A survey exits with 0 if any of its puzzles is solved, else with 3 if any is",
+      "undecided. `--last any` prints the jumps for the lowest hole that's solved, or else the survey.",
+      "  -m, --memory MB  how many megabytes of positions the search may keep (0 to 68719476735) (1024 by default)",
+      "  --empty N        start with a peg in every hole but N, or survey them all with `each`",
+      "  --last N         finish with one peg, in hole N or `any`, or survey all with `each`",
+      "  -h, --help",
+    ])
+  })
+}
+
 fn refused_comment(line: Int) -> CommandResult {
   CommandResult {
     exit_code: 2,

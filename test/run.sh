@@ -29,8 +29,12 @@ expect_exit 0 "$PROGRAM" --help
 expect_text out usage
 expect_text out '--last any'
 
-expect_exit 2 sh -c '"$PROGRAM" --help > /dev/full'
-expect_text err "the output is incomplete"
+for arguments in --help -h row.txt; do
+  for target in /dev/full '&-'; do
+    expect_exit 2 sh -c "\"\$PROGRAM\" $arguments >$target"
+    expect_text err "the output is incomplete"
+  done
+done
 
 # Input that's far too long to be a puzzle is refused before it has all been read.
 { head -c 20000000 /dev/zero && touch all_was_read; } | expect_exit 2 "$PROGRAM"
