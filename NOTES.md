@@ -1,10 +1,7 @@
 # Notes
 
 ## Open questions about the spec
-- What should `--last any` say if no hole is solved, but some are undecided? Its ticket asks for
-  `Impossible, wherever the last peg ends.` and exit code 1 whenever none is solved, which would break
-  rules 2 and 4 there. So it prints a single puzzle's `Undecided: …` line in place of that one, above
-  the same survey, and exits with 3.
+None.
 
 ## Rules that must always hold
 1. A solution can be played: each move is a legal jump that removes exactly one peg, and the last
