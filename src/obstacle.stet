@@ -255,9 +255,6 @@ proof fn piece_keeps_a_peg(board: Board, holes: Holes, pegs: Holes, jumps: [Jump
 
   if jumps.size > 0 and leads(board, pegs, jumps, finish) {
     jump = jumps[0]
-    has_is_a_mask(holes, jump.from)
-    has_is_a_mask(holes, jump.over)
-    has_is_a_mask(holes, jump.to)
     masks_leave_a_peg(holes, pegs, only(jump.from), only(jump.over), only(jump.to))
     piece_keeps_a_peg(board, holes, jump.play(pegs), jumps[1..], finish)
   }

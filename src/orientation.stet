@@ -77,7 +77,6 @@ proof fn games_carry_over(original: Puzzle, board: Board, order: Shuffle, invers
     prove every step in 1..path.size { is_move(board, turned[step - 1], turned[step]) } by {
       (before, after) = (path[step - 1], path[step])
       if original.board.jumps.first_where(jump => is_made(jump, before, after)) is some(jump) {
-        prove board.jumps.has(source_of(inverse, jump))
         image_of_a_jump(order, inverse, jump, before, after)
       }
     }
