@@ -4,7 +4,7 @@ import ./board {
   Board, Hole, Holes, Jump, Puzzle, has, is_legal, is_straight, leads, max_holes, only, total,
   total_after_jump,
 }
-import ./game { has_is_a_mask, is_made, move_removes_one_peg }
+import ./game { is_made, move_removes_one_peg }
 
 // A number for each hole.
 pub type Weights = List<Int>
