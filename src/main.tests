@@ -931,3 +931,92 @@ test "--empty doesn't take any, and --last any can't go with --empty each" with 
       == refused("--last any can't go with --empty each (see --help)")
   })
 }
+
+test "a parity class is drawn on a triangular grid" with scenarios {
+  with_tool(() => {
+    expect run_command("--empty 5 --last 2", input: full_triangle) == printed(1, [
+      "Impossible, by a parity class. Count the pegs in the holes marked x:",
+      "",
+      "      x",
+      "     . x",
+      "    x x .",
+      "   x . x x",
+      "  . x x . x",
+      "",
+      "Every jump touches two marked holes or none, so the count stays odd or stays even.",
+      "This was checked for all 36 possible jumps.",
+      "The count is 9 at the start and 0 at the finish.",
+    ])
+  })
+}
+
+const pagoda_file: Str = embed "../puzzles/pagoda.txt"
+
+test "a pagoda function is drawn in the board's shape" with scenarios {
+  with_tool(() => {
+    write_file("pagoda.txt", pagoda_file)
+    expect run_command("pagoda.txt") == printed(1, [
+      "Impossible, by a pagoda function. Add up these weights, for the holes that have pegs:",
+      "",
+      "          -1   0  -1",
+      "           1   1   1",
+      "  -1   1   0   1   0   1  -1",
+      "   0   1   1   2   1   1   0",
+      "  -1   1   0   1   0   1  -1",
+      "           1   1   1",
+      "          -1   0  -1",
+      "",
+      "The hole that a jump fills never outweighs the two that it empties, so the total can't rise.",
+      "This was checked for all 76 possible jumps.",
+      "The total is 8 at the start and 10 at the finish.",
+    ])
+  })
+}
+
+test "a solution from the full search is listed" with scenarios {
+  with_tool(() => {
+    puzzle = samples.one_to_one(samples.triangle(5), 1, 1)
+    expect shortcut.run(puzzle, 1 << 30) is none
+    expect run_command("", input: samples.file_of(puzzle)) == printed(0, [
+      "Solved in 13 jumps. The holes are numbered like this:",
+      "",
+      "           1",
+      "         2   3",
+      "       4   5   6",
+      "     7   8   9  10",
+      "  11  12  13  14  15",
+      "",
+      " 1. 4 over 2 to 1",
+      " 2. 13 over 8 to 4",
+      " 3. 7 over 4 to 2",
+      " 4. 3 over 5 to 8",
+      " 5. 10 over 6 to 3",
+      " 6. 15 over 14 to 13",
+      " 7. 12 over 13 to 14",
+      " 8. 1 over 3 to 6",
+      " 9. 6 over 9 to 13",
+      "10. 14 over 13 to 12",
+      "11. 11 over 12 to 13",
+      "12. 13 over 8 to 4",
+      "13. 4 over 2 to 1",
+    ])
+  })
+}
+
+test "tallies rule a puzzle out on a triangular grid" with scenarios {
+  with_tool(() => {
+    start = "     o\n    o o\n   o o .\n  o o o o\n . o o o o\no o o . o o"
+    finish = "     o\n    . o\n   o o .\n  o o . o\n . o o . .\no . o . . o"
+    expect run_command("", input: "triangular\nstart\n{start}\nfinish\n{finish}\n")
+      == printed(1, [by_tallies, no_short_proof])
+  })
+}
+
+test "a refusal says what --last takes, or names the hole as it was typed" with scenarios {
+  with_tool(() => {
+    row = "square\nstart\no o . o\n"
+    expect run_command("--last all", input: row)
+      == refused("--last must be a hole's number, or each, or any (see --help)")
+    expect run_command("--empty 03 --last 005", input: row) == refused("the board has no hole 005")
+  })
+}
