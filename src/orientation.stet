@@ -1,39 +1,23 @@
 // Redraws a puzzle each way round that its grid allows. Those are all the same puzzle, but their
 // holes and jumps come in other orders, which can make a census far quicker.
-import ./board { Board, Grid, Hole, Holes, Place, Puzzle }
+import ./board { Board, Hole, Holes, Place, Puzzle }
 import ./game { can_reach, is_made, is_move, joins }
 import ./shuffle { Shuffle }
-import ./symmetry { Point, image_of_a_jump, in_corner, point_at, source_of, turn, undoes }
+import ./symmetry { image_of_a_jump, source_of, undoes }
+import ./turning
 
 // The redrawn puzzle's hole n is the original's hole `sources[n]`.
 pub data Orientation { puzzle: Puzzle, sources: List<Hole> }
 
 // The puzzle as it was drawn comes first, and none is listed twice.
 pub fn all(puzzle: Puzzle) -> List<Orientation> {
-  grid = puzzle.board.grid
   var found = List<Orientation>()
-  var turned = in_corner(puzzle.board.places.map(place => point_at(grid, place)))
-  for _ in 0..if grid is :square { 4 } else { 6 } {
-    for image in [copy turned, turned.map(point => Point { u: point.v, v: point.u })] {
-      next = redraw(puzzle, places_of(grid, image))
-      if not found.any(earlier => earlier.puzzle == next.puzzle) { found.push(next) }
-    }
-
-    turned = turned.map(point => turn(grid, point))
+  for layout in turning.layouts(puzzle.board) {
+    next = redraw(puzzle, turning.places_of(puzzle.board.grid, layout))
+    if not found.any(earlier => earlier.puzzle == next.puzzle) { found.push(next) }
   }
 
   found
-}
-
-// As in a drawing that was read, the least row and the least column are 0.
-fn places_of(grid: Grid, points: [Point]) -> List<Place> {
-  places = in_corner(points).map(point => {
-    row = point.u / 2
-    Place { row, column: if grid is :square { point.v } else { point.v + row } }
-  })
-
-  left = places.map(place => place.column).min() else return []
-  places.map(place => Place { ..place, column: place.column - left })
 }
 
 // Takes each hole's new place, and numbers the holes in reading order again.

@@ -154,12 +154,3 @@ pub proof fn least_image_has_a_peg(board: Board, mirrors: [Shuffle], pegs: Holes
     same_holes(inverse.image(0), 0)
   }
 }
-
-// Whether the points are the board's holes after the motion, apart from a slide.
-spec fn are_moved(board: Board, motion: Motion, points: [Point]) -> Bool {
-  points.size == board.places.size and every hole, point in points {
-    (u, v) = (point.u - points[0].u, point.v - points[0].v)
-    motion.twice_moved(board.grid, offset(board.places[0], board.places[hole]))
-      == (u, if board.grid is :square { 2 * v } else { 2 * v + u })
-  }
-}
