@@ -1,9 +1,9 @@
 // Redraws a puzzle each way round that its grid allows. Those are all the same puzzle, but their
 // holes and jumps come in other orders, which can make a census far quicker.
-import ./board { Board, Hole, Holes, Place, Puzzle }
-import ./game { can_reach, is_made, is_move, joins }
+import ./board { Board, Hole, Place, Puzzle }
+import ./game { can_reach }
+import ./renumbering { are_inverses, finds_every_source, image_of_a_game }
 import ./shuffle { Shuffle }
-import ./symmetry { image_of_a_jump, source_of, undoes }
 import ./turning
 
 // The redrawn puzzle's hole n is the original's hole `sources[n]`.
@@ -40,29 +40,11 @@ pub fn Orientation.is_copy_of(self, original: Puzzle) -> Bool {
   var targets = copy @sources
   for target, source in @sources { targets[source] = target }
   (order, inverse) = (Shuffle(@sources), Shuffle(targets))
-  if not undoes(inverse, order) or not undoes(order, inverse) { return false }
-  if not original.board.jumps.all(jump => @puzzle.board.jumps.has(source_of(inverse, jump))) {
-    return false
-  }
+  if not are_inverses(order, inverse) { return false }
+  if not finds_every_source(inverse, original.board, @puzzle.board) { return false }
 
-  proof games_carry_over(original, @puzzle.board, order, inverse)
+  proof image_of_a_game(
+    original.board, @puzzle.board, order, inverse, original.start, original.finish,
+  )
   @puzzle.start == order.apply(original.start) and @puzzle.finish == order.apply(original.finish)
-}
-
-proof fn games_carry_over(original: Puzzle, board: Board, order: Shuffle, inverse: Shuffle) {
-  require undoes(inverse, order), undoes(order, inverse)
-  require every jump in original.board.jumps { board.jumps.has(source_of(inverse, jump)) }
-  claim every path: List<Holes> {
-    if joins(original.board, path, original.start, original.finish) {
-      can_reach(board, order.image(original.start), order.image(original.finish))
-    }
-  } by {
-    turned = path.map(pegs => order.image(pegs))
-    prove every step in 1..path.size { is_move(board, turned[step - 1], turned[step]) } by {
-      (before, after) = (path[step - 1], path[step])
-      if original.board.jumps.first_where(jump => is_made(jump, before, after)) is some(jump) {
-        image_of_a_jump(order, inverse, jump, before, after)
-      }
-    }
-  }
 }

@@ -3,9 +3,12 @@
 // the empty holes that are alike share a map.
 part proofs/symmetry
 
-import ./board { Board, Hole, Holes, Jump, Puzzle, has, jump_changes_three_holes, max_holes }
-import ./game { can_reach, is_made, is_move, is_step, joins }
+import ./board { Board, Hole, Holes, Puzzle, has, max_holes }
+import ./game { can_reach, is_step }
 import ./mover { Direction }
+import ./renumbering {
+  are_inverses, finds_every_source, has_every_source, image_of_a_game, image_of_a_move, undoes,
+}
 import ./shuffle { Shuffle, same_holes }
 import ./turning { Motion, are_moved, offset }
 
@@ -58,30 +61,12 @@ pub fn are_sound(board: Board, mirrors: [Shuffle]) -> Bool {
   claim result == is_group(board, mirrors)
 
   mirrors.all(mirror => {
-    takes_jumps_to_jumps(board, mirror)
-      and mirrors.any(other => undoes(other, mirror) and undoes(mirror, other))
+    finds_every_source(mirror, board, board)
+      and mirrors.any(other => are_inverses(mirror, other))
       and mirrors.all(second => {
         undoes(second, mirror) or mirrors.any(both => is_product(both, mirror, second))
       })
   })
-}
-
-fn takes_jumps_to_jumps(board: Board, mirror: Shuffle) -> Bool {
-  claim result == every jump in board.jumps { board.jumps.has(source_of(mirror, jump)) }
-
-  board.jumps.all(jump => board.jumps.has(source_of(mirror, jump)))
-}
-
-pub fn source_of(mirror: Shuffle, jump: Jump) -> Jump {
-  Jump {
-    from: mirror.sources[jump.from],
-    over: mirror.sources[jump.over],
-    to: mirror.sources[jump.to],
-  }
-}
-
-pub fn undoes(second: Shuffle, first: Shuffle) -> Bool {
-  every hole in 0..max_holes { first.sources[second.sources[hole]] == hole }
 }
 
 fn is_product(both: Shuffle, first: Shuffle, second: Shuffle) -> Bool {
@@ -113,8 +98,8 @@ pub spec fn is_group(board: Board, mirrors: [Shuffle]) -> Bool {
   opaque
 
   every mirror in mirrors {
-    (every jump in board.jumps { board.jumps.has(source_of(mirror, jump)) })
-      and (any other in mirrors { undoes(other, mirror) and undoes(mirror, other) })
+    has_every_source(mirror, board, board)
+      and (any other in mirrors { are_inverses(mirror, other) })
       and every second in mirrors {
         undoes(second, mirror) or any both in mirrors { is_product(both, mirror, second) }
       }

@@ -16,9 +16,9 @@ proof fn image_of_image(both: Shuffle, first: Shuffle, second: Shuffle, pegs: Ho
 
 spec fn inverse_of(board: Board, mirrors: [Shuffle], mirror: Shuffle) -> Shuffle {
   require is_group(board, mirrors), mirrors.has(mirror)
-  claim mirrors.has(result) and undoes(result, mirror) and undoes(mirror, result)
+  claim mirrors.has(result) and are_inverses(mirror, result)
 
-  mirrors.first_where(other => undoes(other, mirror) and undoes(mirror, other)) else mirror
+  mirrors.first_where(other => are_inverses(mirror, other)) else mirror
 }
 
 proof fn image_has_no_less(board: Board, mirrors: [Shuffle], mirror: Shuffle, pegs: Holes) {
@@ -48,64 +48,6 @@ proof fn images_share_their_least(board: Board, mirrors: [Shuffle], mirror: Shuf
   image_is_undone(mirror, inverse, pegs)
 }
 
-pub proof fn image_of_a_jump(
-  mirror: Shuffle,
-  inverse: Shuffle,
-  jump: Jump,
-  before: Holes,
-  after: Holes,
-) {
-  require undoes(inverse, mirror), undoes(mirror, inverse), is_made(jump, before, after)
-  claim is_made(source_of(inverse, jump), mirror.image(before), mirror.image(after))
-
-  turned = source_of(inverse, jump)
-  prove every hole: Hole {
-    has(turned.play(mirror.image(before)), hole) == has(mirror.image(after), hole)
-  } by {
-    jump_changes_three_holes(mirror.image(before), turned, hole)
-    jump_changes_three_holes(before, jump, mirror.sources[hole])
-  }
-
-  same_holes(turned.play(mirror.image(before)), mirror.image(after))
-}
-
-proof fn image_of_a_move(
-  board: Board,
-  mirrors: [Shuffle],
-  mirror: Shuffle,
-  before: Holes,
-  after: Holes,
-) {
-  require is_group(board, mirrors), mirrors.has(mirror), is_move(board, before, after)
-  claim is_move(board, mirror.image(before), mirror.image(after))
-
-  inverse = inverse_of(board, mirrors, mirror)
-  if board.jumps.first_where(jump => is_made(jump, before, after)) is some(jump) {
-    prove board.jumps.has(source_of(inverse, jump))
-    image_of_a_jump(mirror, inverse, jump, before, after)
-  }
-}
-
-proof fn image_of_a_game(
-  board: Board,
-  mirrors: [Shuffle],
-  mirror: Shuffle,
-  start: Holes,
-  finish: Holes,
-) {
-  require is_group(board, mirrors), mirrors.has(mirror)
-  claim every path: List<Holes> {
-    if joins(board, path, start, finish) {
-      can_reach(board, mirror.image(start), mirror.image(finish))
-    }
-  } by {
-    turned = path.map(pegs => mirror.image(pegs))
-    prove every step in 1..path.size { is_move(board, turned[step - 1], turned[step]) } by {
-      image_of_a_move(board, mirrors, mirror, path[step - 1], path[step])
-    }
-  }
-}
-
 // A canonical position can make an image of any step that the original can. So a search that only
 // keeps canonical positions can follow every game.
 pub proof fn least_image_keeps_steps(
@@ -125,7 +67,7 @@ pub proof fn least_image_keeps_steps(
       is some(mirror) {
     // The symmetry that makes `here` canonical takes the step along with it.
     (before, after) = if direction is :forward { (here, next) } else { (next, here) }
-    image_of_a_move(board, mirrors, mirror, before, after)
+    image_of_a_move(board, board, mirror, inverse_of(board, mirrors, mirror), before, after)
 
     images_share_their_least(board, mirrors, mirror, next)
   }
@@ -139,8 +81,9 @@ pub proof fn least_image_keeps_games(board: Board, mirrors: [Shuffle], end: Hole
 
   if mirrors.first_where(mirror => mirror.image(pegs) == least_image(mirrors, pegs))
       is some(mirror) {
-    image_of_a_game(board, mirrors, mirror, pegs, end)
-    image_of_a_game(board, mirrors, mirror, end, pegs)
+    inverse = inverse_of(board, mirrors, mirror)
+    image_of_a_game(board, board, mirror, inverse, pegs, end)
+    image_of_a_game(board, board, mirror, inverse, end, pegs)
   }
 }
 
