@@ -46,7 +46,7 @@ pub type Mover {
 pub fn Mover.new(board: Board, symmetries: [Symmetry]) -> Mover {
   claim result.board == board
 
-  mirrors = symmetries[1..].map(symmetry => Shuffle(symmetry))
+  mirrors = symmetries[1..].map(symmetry => Shuffle.to_targets(symmetry))
   if not are_sound(board, mirrors) { panic("the symmetries failed their check") }
   axes = steps(board.grid).map(((down, right)) => Axis(board, mirrors, down, right))
   if not board.jumps.all(jump => axes.any(axis => axis.has_jump(jump))) {

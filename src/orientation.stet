@@ -37,9 +37,7 @@ pub fn Orientation.is_copy_of(self, original: Puzzle) -> Bool {
     can_reach(@puzzle.board, @puzzle.start, @puzzle.finish)
   }
 
-  var targets = copy @sources
-  for target, source in @sources { targets[source] = target }
-  (order, inverse) = (Shuffle(@sources), Shuffle(targets))
+  (order, inverse) = (Shuffle(@sources), Shuffle.to_targets(@sources))
   if not are_inverses(order, inverse) { return false }
   if not finds_every_source(inverse, original.board, @puzzle.board) { return false }
 

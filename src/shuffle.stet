@@ -19,6 +19,13 @@ pub fn Shuffle.new(first_sources: [Hole]) -> Shuffle {
   Shuffle { sources, by_byte }
 }
 
+// Moves bit i to bit `targets[i]`, so it undoes `Shuffle(targets)`.
+pub fn Shuffle.to_targets(targets: [Hole]) -> Shuffle {
+  var sources = copy targets
+  for source, target in targets { sources[target] = source }
+  Shuffle(sources)
+}
+
 // Sets the target in the entry for each byte that has this bit.
 inline fn add_target(edit entries: [Holes; 256], bit: Hole, target: Hole) {
   claim every value in 0..256 {

@@ -34,7 +34,7 @@ test "symmetries take jumps to jumps, and one after another is a third" (seed: S
 }
 
 fn pass_their_check(board: Board, symmetries: [Symmetry]) -> Bool {
-  are_sound(board, symmetries.map(symmetry => Shuffle(symmetry)))
+  are_sound(board, symmetries.map(symmetry => Shuffle.to_targets(symmetry)))
 }
 
 test "the symmetries that are found pass their check" (seed: Seed) {
