@@ -9,19 +9,19 @@ import system
 import ./board { Hole, Jump, Puzzle, leads, only }
 import ./choice { Choice, LastChoice, is_chosen }
 import ./drawing
-import ./memory { Megabytes, max_file_kilobytes }
+import ./memory { Budget, Megabytes, max_file_kilobytes }
 import ./obstacle { is_impossible }
 import ./report
 import ./search
 import ./solver { Verdict }
-import ./survey { Budget, Mark, Question }
+import ./survey { Mark, Question }
 
 const exit_trouble = 2
 
 table exit_code(verdict: Verdict) -> u8 {
   :solved(_)                                => 0
   :blocked(_) or :no_tally or :exhausted(_) => 1
-  :undecided                                => 3
+  :undecided(_)                             => 3
 }
 
 fn survey_exit_code(marks: [Mark]) -> u8 {
@@ -54,22 +54,20 @@ fn main() -> u8 {
       and needs_finish == (options.last is none)
   }
 
-  claim before answer(puzzle, requested) {
+  claim before answer(puzzle, budget) {
     last cli.read<Options> returned options
       and last drawing.parse returned drawn
       and is_chosen(puzzle, drawn, options.empty, options.last)
-      and requested == options.memory
+      and memory.within_limit(options.memory) returned budget
       and options.empty is not some(:each)
       and options.last is not some(:each | :anywhere)
   }
 
-  claim before answer_anywhere(puzzle, requested, budget) {
+  claim before answer_anywhere(puzzle, budget) {
     last cli.read<Options> returned options
       and last drawing.parse returned drawn
       and is_chosen(puzzle, drawn, options.empty, options.last)
-      and requested == options.memory
-      and memory.within_limit(options.memory) returned budget.shortcut
-      and memory.within_machine(budget.shortcut) returned budget.search
+      and is_settled(budget, options.memory)
       and options.empty is not some(:each)
       and options.last is some(:anywhere)
   }
@@ -78,8 +76,7 @@ fn main() -> u8 {
     last cli.read<Options> returned options
       and last drawing.parse returned drawn
       and is_chosen(puzzle, drawn, options.empty, options.last)
-      and memory.within_limit(options.memory) returned budget.shortcut
-      and memory.within_machine(budget.shortcut) returned budget.search
+      and is_settled(budget, options.memory)
       and match (options.empty, options.last) {
         (_, some(:anywhere)) => false
         (some(:each), some(:each)) => survey.leave_nothing_out(drawn.board, questions)
@@ -133,23 +130,23 @@ fn main() -> u8 {
     )
   }
 
+  budget = memory.within_limit(options.memory)
   questions: List<Question> = match (options.empty, options.last) {
-    (_, some(:anywhere)) =>
-      return answer_anywhere(puzzle, options.memory, budget_for(options.memory))
+    (_, some(:anywhere)) => return answer_anywhere(puzzle, memory.within_machine(budget))
     (some(:each), some(:each)) => survey.all_questions(puzzle.board)
     (some(:each), _) => [:which_empty]
     (_, some(:each)) => [:which_last]
-    else => return answer(puzzle, options.memory)
+    else => return answer(puzzle, budget)
   }
 
-  print_survey(puzzle, questions, budget_for(options.memory)) catch e { report_lost_output(e) }
+  print_survey(puzzle, questions, memory.within_machine(budget)) catch e { report_lost_output(e) }
 }
 
-// The machine is only asked before the first puzzle. The allocator keeps what a search has freed,
-// for the next one to use, and the machine would count that as taken.
-fn budget_for(requested: Megabytes) -> Budget {
-  allowed = memory.within_limit(requested)
-  Budget { shortcut: allowed, search: memory.within_machine(allowed) }
+// A run of many puzzles asks the machine before the first, and never again. The allocator keeps
+// what a search has freed, for the next one to use, and the machine would count that as taken.
+spec fn is_settled(budget: Budget, requested: Megabytes) -> Bool {
+  last memory.within_limit(requested) returned limited
+    and memory.within_machine(limited) returned budget
 }
 
 fn report_lost_output(problem: io.Error) -> u8 {
@@ -164,11 +161,11 @@ fn print_help(lines: [LogLine]) -> u8 {
   0
 }
 
-fn answer(puzzle: Puzzle, requested: Megabytes) -> u8 {
+fn answer(puzzle: Puzzle, budget: Budget) -> u8 {
   proved require drawing.is_tidy(puzzle.board.grid, puzzle.board.places)
 
   // What's printed is the solver's verdict on this puzzle.
-  claim before solver.decide(decided) { decided == puzzle }
+  claim before solver.decide(decided, allowed) { decided == puzzle and allowed == budget }
   claim before io.write_stdout(output) {
     last solver.decide returned verdict and report.states(output, puzzle, verdict)
   }
@@ -183,20 +180,16 @@ fn answer(puzzle: Puzzle, requested: Megabytes) -> u8 {
   claim result != 1 or is_impossible(puzzle)
   claim if search.run returned :out_of_memory { result == 3 or result == exit_trouble }
 
-  var allowed = memory.within_limit(requested)
-  verdict = solver.decide(puzzle, allowed << 20, () => {
-    allowed = memory.within_machine(allowed)
-    allowed << 20
-  })
+  // Asking the machine takes as long as deciding most puzzles, so it's left until the full search
+  // needs to know. What comes before that keeps to the 32 MB that are set aside for the program.
+  claim memory.within_machine never called or search.run called
 
-  io.write_stdout(report.text(puzzle, verdict, report.Memory { requested, allowed })) catch e {
-    return report_lost_output(e)
-  }
-
+  verdict = solver.decide(puzzle, budget, limited => memory.within_machine(limited))
+  io.write_stdout(report.text(puzzle, verdict)) catch e { return report_lost_output(e) }
   exit_code(verdict)
 }
 
-fn answer_anywhere(puzzle: Puzzle, requested: Megabytes, budget: Budget) -> u8 {
+fn answer_anywhere(puzzle: Puzzle, budget: Budget) -> u8 {
   proved require drawing.is_tidy(puzzle.board.grid, puzzle.board.places)
 
   // What's printed is what was found for this puzzle, worded as a single answer's jumps are.
@@ -227,11 +220,10 @@ fn answer_anywhere(puzzle: Puzzle, requested: Megabytes, budget: Budget) -> u8 {
         :not_found(marks) => if marks.has(:undecided) { 3 } else { 1 }
       })
 
-  granted = report.Memory { requested, allowed: budget.search }
   ending = survey.find_ending(puzzle, budget)
   output = match ending {
-    :found(last, jumps) => report.text(choice.with_last(puzzle, last), :solved(jumps), granted)
-    :not_found(marks) => report.no_ending(puzzle.board, marks, granted)
+    :found(last, jumps) => report.text(choice.with_last(puzzle, last), :solved(jumps))
+    :not_found(marks) => report.no_ending(puzzle.board, marks, budget)
   }
 
   io.write_stdout(output) catch e { return report_lost_output(e) }

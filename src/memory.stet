@@ -12,16 +12,30 @@ pub const max_file_kilobytes = 256
 
 pub type Megabytes = Int where 0 <= it < 1 << 36
 
-// Returns what was asked for, or less if the process's limit doesn't allow that much.
-pub fn within_limit(requested: Megabytes) -> Megabytes {
-  limit = runtime.read(:memory_limit) else return requested
-  min(requested, safe_share(limit >> 20))
+// How many bytes of positions a puzzle may keep: what --memory asked for, what the shortcut gets,
+// and what the full search gets.
+pub data Budget { requested: Size, shortcut: Size, search: Size }
+
+// Allows what was asked for, or less if the process's limit doesn't allow that much.
+pub fn within_limit(megabytes: Megabytes) -> Budget {
+  claim result.requested == megabytes << 20
+  claim result.search == result.shortcut <= result.requested
+
+  allowed = match runtime.read(:memory_limit) {
+    some(limit) => min(megabytes, safe_share(limit >> 20))
+    none => megabytes
+  }
+
+  Budget { requested: megabytes << 20, shortcut: allowed << 20, search: allowed << 20 }
 }
 
-// The same for what the machine can spare just now. Asking takes as long as solving most puzzles.
-pub fn within_machine(requested: Megabytes) -> Megabytes {
-  :ok(machine) = Machine.memory() else return requested
-  min(requested, safe_share(machine.available >> 20))
+// Lowers the full search's part to what the machine can spare just now. Asking takes as long as
+// solving most puzzles.
+pub fn within_machine(budget: Budget) -> Budget {
+  claim result == Budget { ..budget, search: result.search } and result.search <= budget.search
+
+  :ok(machine) = Machine.memory() else return budget
+  Budget { ..budget, search: min(budget.search >> 20, safe_share(machine.available >> 20)) << 20 }
 }
 
 // The allocator holds up to half as much again as the search is using, since freed blocks can't

@@ -1,15 +1,13 @@
 // Words a verdict, with all that a reader needs to check it, or the parts of a survey.
 import ./board { Board, Holes, Jump, Puzzle, has, total }
 import ./drawing { is_tidy }
+import ./memory { Budget }
 import ./obstacle { Obstacle, weigh }
 import ./picture { draw, is_picture }
 import ./solver { Verdict }
 import ./survey { Mark, Question }
 
-// In megabytes.
-pub data Memory { requested: Int, allowed: Int }
-
-pub fn text(puzzle: Puzzle, verdict: Verdict, memory: Memory) -> Text {
+pub fn text(puzzle: Puzzle, verdict: Verdict) -> Text {
   proved require is_tidy(puzzle.board.grid, puzzle.board.places)
   claim states(result, puzzle, verdict)
 
@@ -26,20 +24,20 @@ pub fn text(puzzle: Puzzle, verdict: Verdict, memory: Memory) -> Text {
       No short proof was found: no parity class or pagoda function rules the puzzle out.
 
       """
-    :undecided => """
-      {out_of_memory(memory)}
+    :undecided(budget) => """
+      {out_of_memory(budget)}
       No parity class or pagoda function rules the puzzle out.
 
       """
   }
 }
 
-fn out_of_memory(memory: Memory) -> Text {
-  "Undecided: the search ran out of memory, at {memory.allowed} MB. {advice(memory)}"
+fn out_of_memory(budget: Budget) -> Text {
+  "Undecided: the search ran out of memory, at {budget.search >> 20} MB. {advice(budget)}"
 }
 
-fn advice(memory: Memory) -> Str {
-  if memory.allowed < memory.requested {
+fn advice(budget: Budget) -> Str {
+  if budget.search < budget.requested {
     "That's all that this machine can spare."
   } else {
     "Try a larger --memory."
@@ -138,7 +136,7 @@ fn pegs_in(holes: Holes, pegs: Holes) -> Int { (pegs & holes).count_ones() }
 
 // Says that no hole was found for the last peg, above the survey that shows why. While any hole is
 // undecided, the peg may yet end there, so that isn't called impossible.
-pub fn no_ending(board: Board, marks: [Mark], memory: Memory) -> Text {
+pub fn no_ending(board: Board, marks: [Mark], budget: Budget) -> Text {
   require marks.size == board.size()
   proved require is_tidy(board.grid, board.places)
   claim any opening: Text {
@@ -151,7 +149,7 @@ pub fn no_ending(board: Board, marks: [Mark], memory: Memory) -> Text {
   }
 
   opening = if marks.has(:undecided) {
-    out_of_memory(memory)
+    out_of_memory(budget)
   } else {
     "Impossible, wherever the last peg ends."
   }
@@ -206,7 +204,7 @@ pub spec fn states(text: [u8], puzzle: Puzzle, verdict: Verdict) -> Bool {
         + decimal_with_commas(positions)
         + " positions."
     )
-    :undecided => text.starts_with("Undecided: the search ran out of memory")
+    :undecided(_) => text.starts_with("Undecided: the search ran out of memory")
   }
 }
 

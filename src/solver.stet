@@ -1,5 +1,6 @@
 // Decides a puzzle. Whatever finds a solution or a proof, it's checked here before it's given out.
 import ./board { Jump, Puzzle, leads }
+import ./memory { Budget }
 import ./obstacle { Obstacle, is_impossible }
 import ./pagoda
 import ./parity
@@ -13,11 +14,10 @@ pub type Verdict =
   | blocked(Obstacle)
   | no_tally                   // impossible, but only the census of tallies shows it
   | exhausted(positions: Int)  // impossible, but only the full search shows it
-  | undecided                  // memory ran out
+  | undecided(Budget)          // the full search ran out of this memory
 
-// Keeps at most `memory` bytes of positions. If it comes to the full search, `to_spare` is asked
-// how many that may keep.
-pub fn decide(puzzle: Puzzle, memory: Size, to_spare: fn() -> Size) -> Verdict {
+// If it comes to the full search, `before_search` gets a last chance to lower the budget.
+pub fn decide(puzzle: Puzzle, budget: Budget, before_search: fn(Budget) -> Budget) -> Verdict {
   claim if result is :solved(jumps) { leads(puzzle.board, puzzle.start, jumps, puzzle.finish) }
 
   // A puzzle that can be solved is never called impossible, however little memory there is.
@@ -40,36 +40,39 @@ pub fn decide(puzzle: Puzzle, memory: Size, to_spare: fn() -> Size) -> Verdict {
       and pagoda.find(puzzle.board, puzzle.start, puzzle.finish) is none
   }
 
-  claim if result is :no_tally | :exhausted(_) | :undecided { piece.find_emptied(puzzle) is none }
+  claim if result is :no_tally | :exhausted(_) | :undecided(_) {
+    piece.find_emptied(puzzle) is none
+  }
 
   // It isn't left to the full search if a census rules it out some other way round.
-  claim if result is :exhausted(_) | :undecided {
-    not shortcut.rules_out_some_way_round(puzzle, memory)
+  claim if result is :exhausted(_) | :undecided(_) {
+    not shortcut.rules_out_some_way_round(puzzle, budget.shortcut)
   }
 
   // The puzzle is undecided exactly if the full search ran out of memory.
-  claim (result is :undecided) == search.run returned :out_of_memory
+  claim (result is :undecided(_)) == search.run returned :out_of_memory
 
   if find_simple_obstacle(puzzle) is some(found) { return blocked(puzzle, found) }
 
   // A puzzle that's been solved has no pagoda function against it, and those are slow to look for.
   // One with an emptied piece can't be solved, but a pagoda function is still printed first.
   emptied = piece.find_emptied(puzzle)
-  early = if emptied is none { shortcut.run(puzzle, memory) } else { none }
+  early = if emptied is none { shortcut.run(puzzle, budget.shortcut) } else { none }
   if early is some(:solved(jumps)) { return solved(puzzle, jumps) }
   if pagoda.find(puzzle.board, puzzle.start, puzzle.finish) is some(weights) {
     return blocked(puzzle, :pagoda(weights))
   }
 
   if emptied is some(holes) { return blocked(puzzle, :piece(holes)) }
-  if early is some(:no_tally) or shortcut.rules_out_some_way_round(puzzle, memory) {
+  if early is some(:no_tally) or shortcut.rules_out_some_way_round(puzzle, budget.shortcut) {
     return :no_tally
   }
 
-  match search.run(puzzle, to_spare()) {
+  granted = before_search(budget)
+  match search.run(puzzle, granted.search) {
     :solved(jumps) => solved(puzzle, jumps)
     :exhausted(positions) => :exhausted(positions)
-    :out_of_memory => :undecided
+    :out_of_memory => :undecided(granted)
   }
 }
 

@@ -1,7 +1,7 @@
 // Tries each hole of a board in turn, and keeps a mark for each answer.
 import ./board { Board, Hole, Jump, Puzzle, leads, only }
 import ./choice { has_all_but, has_only, with_empty, with_last }
-import ./memory { Megabytes }
+import ./memory { Budget }
 import ./obstacle { Obstacle, is_impossible }
 import ./search
 import ./solver { Verdict }
@@ -25,7 +25,7 @@ pub table mark_of(verdict: Verdict) -> Mark {
   :blocked(:parity(_))                           => :parity
   :blocked(:pagoda(_))                           => :pagoda
   :no_tally or :exhausted(_)                     => :searched
-  :undecided                                     => :undecided
+  :undecided(_)                                  => :undecided
 }
 
 // What one map answers.
@@ -36,9 +36,6 @@ pub type Question =
 
 // What comes of letting the last peg end anywhere. If no hole is solved, each has a mark.
 pub type Ending = found(last: Hole, jumps: List<Jump>) | not_found(marks: List<Mark>)
-
-// What each puzzle may keep, in the shortcut and in the full search.
-pub data Budget { shortcut: Megabytes, search: Megabytes }
 
 // Asks where the last peg can end for each empty hole, but only for the lowest of those that are
 // alike.
@@ -133,13 +130,7 @@ pub fn find_ending(puzzle: Puzzle, budget: Budget) -> Ending {
 }
 
 fn mark_for(puzzle: Puzzle, budget: Budget) -> Mark {
-  // It's the mark of the solver's own verdict, with the whole budget.
-  claim before solver.decide(decided, allowed) {
-    decided == puzzle and allowed == budget.shortcut << 20
-  }
-
-  claim before search.run(_, allowed) { allowed == budget.search << 20 }
-  claim any solver.decide returned verdict { result == mark_of(verdict) }
+  claim result == mark_of(verdict_for(puzzle, budget))
 
   // What the legend says of it is true.
   claim result.is_true_of(puzzle)
@@ -150,14 +141,11 @@ fn mark_for(puzzle: Puzzle, budget: Budget) -> Mark {
 
 fn verdict_for(puzzle: Puzzle, budget: Budget) -> Verdict {
   // It's the solver's own verdict, with the whole budget.
-  claim before solver.decide(decided, allowed) {
-    decided == puzzle and allowed == budget.shortcut << 20
-  }
-
-  claim before search.run(_, allowed) { allowed == budget.search << 20 }
+  claim before solver.decide(decided, allowed) { decided == puzzle and allowed == budget }
+  claim before search.run(_, allowed) { allowed == budget.search }
   claim any solver.decide returned verdict { result == verdict }
 
-  solver.decide(puzzle, budget.shortcut << 20, () => budget.search << 20)
+  solver.decide(puzzle, budget, unchanged => unchanged)
 }
 
 // Whether every hole has a map, or is listed on the map of one that it really is alike to.

@@ -43,7 +43,11 @@ test "each hole is in one map's heading, with those that it's alike to" (seed: S
   }
 }
 
-const plenty = Budget { shortcut: 16, search: 16 }
+fn budget_of(megabytes: Size) -> Budget {
+  Budget { requested: megabytes << 20, shortcut: megabytes << 20, search: megabytes << 20 }
+}
+
+const plenty = budget_of(16)
 
 test "the last peg ends in the lowest hole that a plain search reaches" (seed: Seed) {
   // A seed's start is nearly full, and its finish has anything from no pegs up.
@@ -68,7 +72,7 @@ test "the last peg ends in the lowest hole that a plain search reaches" (seed: S
 test "a hole that's undecided doesn't hide a later one that's solved" {
   rows = "o o o o o o o o/o o o o o o o o/. o o o   o o o/o   o o o   ./o o o o o o o o"
   puzzle = drawn(:square, rows, rows)
-  little = Budget { shortcut: 1, search: 1 }
+  little = budget_of(1)
   expect mark_for(with_last(puzzle, 1), little) == :undecided
   expect find_ending(puzzle, little) is :found(4, _)
 }
