@@ -16,16 +16,23 @@ import ./search
 import ./solver { Verdict }
 import ./survey { Mark, Question }
 
+const exit_success = 0
+const exit_impossible = 1
 const exit_trouble = 2
+const exit_undecided = 3
+
+// The other claims only name the codes, and scripts rely on their numbers.
+claim (exit_success, exit_impossible, exit_trouble, exit_undecided) == (0, 1, 2, 3)
 
 table exit_code(verdict: Verdict) -> u8 {
-  :solved(_)                                => 0
-  :blocked(_) or :no_tally or :exhausted(_) => 1
-  :undecided(_)                             => 3
+  :solved(_)                                => exit_success
+  :blocked(_) or :no_tally or :exhausted(_) => exit_impossible
+  :undecided(_)                             => exit_undecided
 }
 
 fn survey_exit_code(marks: [Mark]) -> u8 {
-  if marks.has(:solved) { 0 } else if marks.has(:undecided) { 3 } else { 1 }
+  if marks.has(:solved) { return exit_success }
+  if marks.has(:undecided) { exit_undecided } else { exit_impossible }
 }
 
 // Solves the peg-jumping puzzle that's drawn in FILE or on standard input, or shows that it's
@@ -158,7 +165,7 @@ fn report_lost_output(problem: io.Error) -> u8 {
 // If the library printed this, a failed write would exit with 101.
 fn print_help(lines: [LogLine]) -> u8 {
   io.write_stdout(lines.map(line => "{line}\n").join("")) catch e { return report_lost_output(e) }
-  0
+  exit_success
 }
 
 fn answer(puzzle: Puzzle, budget: Budget) -> u8 {
@@ -175,10 +182,10 @@ fn answer(puzzle: Puzzle, budget: Budget) -> u8 {
   claim never uses Stdout except [io.write_stdout]
 
   // The exit code is true too.
-  claim result != 0
+  claim result != exit_success
     or any jumps: List<Jump> { leads(puzzle.board, puzzle.start, jumps, puzzle.finish) }
-  claim result != 1 or is_impossible(puzzle)
-  claim if search.run returned :out_of_memory { result == 3 or result == exit_trouble }
+  claim result != exit_impossible or is_impossible(puzzle)
+  claim if search.run returned :out_of_memory { result == exit_undecided or result == exit_trouble }
 
   // Asking the machine takes as long as deciding most puzzles, so it's left until the full search
   // needs to know. What comes before that keeps to the 32 MB that are set aside for the program.
@@ -208,16 +215,16 @@ fn answer_anywhere(puzzle: Puzzle, budget: Budget) -> u8 {
   claim never uses Stdout except [io.write_stdout]
 
   // The exit code is true too.
-  claim result != 0 or any last: Hole {
+  claim result != exit_success or any last: Hole {
     any jumps: List<Jump> { leads(puzzle.board, puzzle.start, jumps, only(last)) }
   }
 
-  claim result != 1 or survey.never_leaves_one_peg(puzzle)
+  claim result != exit_impossible or survey.never_leaves_one_peg(puzzle)
   claim io.write_stdout failed _
     or (last survey.find_ending returned ending
       and result == match ending {
-        :found(_, _) => 0
-        :not_found(marks) => if marks.has(:undecided) { 3 } else { 1 }
+        :found(_, _) => exit_success
+        :not_found(marks) => if marks.has(:undecided) { exit_undecided } else { exit_impossible }
       })
 
   ending = survey.find_ending(puzzle, budget)
@@ -227,7 +234,7 @@ fn answer_anywhere(puzzle: Puzzle, budget: Budget) -> u8 {
   }
 
   io.write_stdout(output) catch e { return report_lost_output(e) }
-  if ending is :not_found(marks) { survey_exit_code(marks) } else { 0 }
+  if ending is :not_found(marks) { survey_exit_code(marks) } else { exit_success }
 }
 
 // A hard board can take minutes, so each part is printed as soon as it's known.
@@ -248,7 +255,14 @@ fn print_survey(puzzle: Puzzle, questions: [Question], budget: Budget) -> u8 {
   }
 
   claim if succeeds {
-    result == if all_marks.has(:solved) { 0 } else if all_marks.has(:undecided) { 3 } else { 1 }
+    result
+      == if all_marks.has(:solved) {
+        exit_success
+      } else if all_marks.has(:undecided) {
+        exit_undecided
+      } else {
+        exit_impossible
+      }
   }
 
   io.write_stdout(report.key(puzzle.board))
