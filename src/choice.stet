@@ -23,7 +23,7 @@ pub Choice is Shown, FromText {
 }
 
 // --last takes all that --empty does, and `any`.
-pub type LastChoice = anywhere | each | number(digits: Text)
+pub type LastChoice = anywhere | hole(Choice)
 
 pub LastChoice is Shown, FromText {
   misfit = "must be a hole's number, or each, or any"
@@ -31,17 +31,12 @@ pub LastChoice is Shown, FromText {
   fn text(self) -> Text {
     match self {
       :anywhere => "any"
-      :each => "each"
-      :number(digits) => digits
+      :hole(choice) => "{choice}"
     }
   }
 
   fn read(text: Str) -> LastChoice? {
-    if text == "any" { return :anywhere }
-    match try Choice.read(text) {
-      :each => :each
-      :number(digits) => :number(digits)
-    }
+    if text == "any" { :anywhere } else { :hole(try Choice.read(text)) }
   }
 }
 
@@ -51,12 +46,15 @@ pub data NoHole { digits: Text }
 pub fn apply(drawn: Puzzle, empty: Choice?, last: LastChoice?) -> Puzzle {
   claim fails
     == ((empty is some(:number(digits)) and is_off(drawn.board, digits))
-      or (last is some(:number(digits)) and is_off(drawn.board, digits)))
+      or (last is some(:hole(:number(digits))) and is_off(drawn.board, digits)))
   claim if succeeds { is_chosen(result, drawn, empty, last) }
 
   var puzzle = drawn
   if empty is some(:number(digits)) { puzzle = with_empty(puzzle, find_hole(drawn.board, digits)) }
-  if last is some(:number(digits)) { puzzle = with_last(puzzle, find_hole(drawn.board, digits)) }
+  if last is some(:hole(:number(digits))) {
+    puzzle = with_last(puzzle, find_hole(drawn.board, digits))
+  }
+
   puzzle
 }
 
@@ -95,7 +93,7 @@ pub spec fn is_chosen(puzzle: Puzzle, drawn: Puzzle, empty: Choice?, last: LastC
     } else {
       puzzle.start == drawn.start
     })
-    and if last is some(:number(digits)) {
+    and if last is some(:hole(:number(digits))) {
       digits.parse_digits(10) is some(number) and has_only(puzzle.finish, number - 1)
     } else {
       puzzle.finish == drawn.finish

@@ -67,7 +67,7 @@ fn main() -> u8 {
       and is_chosen(puzzle, drawn, options.empty, options.last)
       and memory.within_limit(options.memory) returned budget
       and options.empty is not some(:each)
-      and options.last is not some(:each | :anywhere)
+      and options.last is not some(:hole(:each) | :anywhere)
   }
 
   claim before answer_anywhere(puzzle, budget) {
@@ -86,9 +86,9 @@ fn main() -> u8 {
       and is_settled(budget, options.memory)
       and match (options.empty, options.last) {
         (_, some(:anywhere)) => false
-        (some(:each), some(:each)) => survey.leave_nothing_out(drawn.board, questions)
+        (some(:each), some(:hole(:each))) => survey.leave_nothing_out(drawn.board, questions)
         (some(:each), _) => questions == [:which_empty]
-        (_, some(:each)) => questions == [:which_last]
+        (_, some(:hole(:each))) => questions == [:which_last]
         else => false
       }
   }
@@ -140,9 +140,9 @@ fn main() -> u8 {
   budget = memory.within_limit(options.memory)
   questions: List<Question> = match (options.empty, options.last) {
     (_, some(:anywhere)) => return answer_anywhere(puzzle, memory.within_machine(budget))
-    (some(:each), some(:each)) => survey.all_questions(puzzle.board)
+    (some(:each), some(:hole(:each))) => survey.all_questions(puzzle.board)
     (some(:each), _) => [:which_empty]
-    (_, some(:each)) => [:which_last]
+    (_, some(:hole(:each))) => [:which_last]
     else => return answer(puzzle, budget)
   }
 
