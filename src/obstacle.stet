@@ -4,7 +4,7 @@ import ./board {
   Board, Hole, Holes, Jump, Puzzle, has, is_legal, is_straight, leads, max_holes, only, total,
   total_after_jump,
 }
-import ./game { is_made, move_removes_one_peg }
+import ./game { is_made, move_removes_one_peg, one_more_peg }
 
 // A number for each hole.
 pub type Weights = List<Int>
@@ -13,7 +13,7 @@ pub type Obstacle =
   | too_few_pegs     // the start has no more pegs than the finish
   | no_first_jump    // nothing can be played from the start
   | no_last_jump     // no jump can leave the finish behind
-  | parity(Weights)  // no jump changes whether the total is odd, but the puzzle needs that
+  | parity(Holes)    // no jump changes whether these holes' count is odd, but the puzzle needs that
   | pagoda(Weights)  // no jump increases the total, but the puzzle needs that
   | piece(Holes)     // no jump takes the last peg from these holes, but the puzzle needs that
 
@@ -30,6 +30,8 @@ pub fn weigh(weights: [Int], pegs: Holes) -> Int {
   sum
 }
 
+pub fn pegs_in(holes: Holes, pegs: Holes) -> Int { (pegs & holes).count_ones() }
+
 // Whether no jump on the board increases the total.
 pub fn is_pagoda(board: Board, weights: [Int]) -> Bool {
   claim result == (weights.size == board.size() and never_gains(board, weights))
@@ -37,22 +39,13 @@ pub fn is_pagoda(board: Board, weights: [Int]) -> Bool {
   weights.size == board.size() and board.jumps.all(jump => gain(weights, jump) <= 0)
 }
 
-// Whether every jump on the board changes the total by an even number. A class is printed by
-// marking its holes, so each weight has to be 0 or 1.
-fn is_parity_class(board: Board, weights: [Int]) -> Bool {
-  claim result == (are_marks(board, weights) and keeps_parity(board, weights))
-
-  weights.size == board.size()
-    and weights.all(weight => weight is 0 | 1)
-    and board.jumps.all(jump => gain(weights, jump) % 2 == 0)
-}
-
-// Whether the holes are all on the board, and every jump touches three of them or none.
-fn is_piece(board: Board, holes: Holes) -> Bool {
-  claim result == (are_on(board, holes) and touches_three_or_none(board, holes))
+// Whether the holes are all on the board, and every jump touches this many of them or none.
+fn jumps_touch_none_or(board: Board, holes: Holes, count: Int) -> Bool {
+  claim result == (are_on(board, holes) and touches_or_misses(board, holes, count))
 
   (every hole in board.size()..max_holes { not has(holes, hole) }) and board.jumps.all(jump => {
-    has(holes, jump.from) == has(holes, jump.over) and has(holes, jump.over) == has(holes, jump.to)
+    touched = Int(has(holes, jump.from)) + Int(has(holes, jump.over)) + Int(has(holes, jump.to))
+    touched == 0 or touched == count
   })
 }
 
@@ -88,17 +81,17 @@ pub fn Obstacle.blocks(self, puzzle: Puzzle) -> Bool {
 
       not board.jumps.any(jump => may_have_been_last(jump, finish))
     }
-    :parity(weights) => {
-      if not is_parity_class(board, weights) { return false }
+    :parity(holes) => {
+      if not jumps_touch_none_or(board, holes, 2) { return false }
       prove every jumps: List<Jump> {
         if leads(board, start, jumps, finish) {
-          (total(weights, start) - total(weights, finish)) % 2 == 0
+          ((start & holes).count_ones() - (finish & holes).count_ones()) % 2 == 0
         }
       } by {
-        parity_never_changes(board, weights, start, jumps, finish)
+        parity_never_changes(board, holes, start, jumps, finish)
       }
 
-      (weigh(weights, start) - weigh(weights, finish)) % 2 != 0
+      (pegs_in(holes, start) - pegs_in(holes, finish)) % 2 != 0
     }
     :pagoda(weights) => {
       if not is_pagoda(board, weights) { return false }
@@ -111,7 +104,7 @@ pub fn Obstacle.blocks(self, puzzle: Puzzle) -> Bool {
       weigh(weights, start) < weigh(weights, finish)
     }
     :piece(holes) => {
-      if not is_piece(board, holes) { return false }
+      if not jumps_touch_none_or(board, holes, 3) { return false }
       prove every jumps: List<Jump> {
         if leads(board, start, jumps, finish) and start & holes != 0 { finish & holes != 0 }
       } by {
@@ -140,14 +133,14 @@ pub spec fn Obstacle.is_true_of(self, puzzle: Puzzle) -> Bool {
     :no_last_jump => every jump: Jump {
       not (is_straight(board.grid, board.places, jump) and may_have_been_last(jump, finish))
     }
-    :parity(weights) => are_marks(board, weights)
-      and touches_two_or_none(board, weights)
-      and (total(weights, start) - total(weights, finish)) % 2 != 0
+    :parity(holes) => are_on(board, holes)
+      and touches_or_misses(board, holes, 2)
+      and ((start & holes).count_ones() - (finish & holes).count_ones()) % 2 != 0
     :pagoda(weights) => weights.size == board.size()
       and never_gains(board, weights)
       and total(weights, start) < total(weights, finish)
     :piece(holes) => are_on(board, holes)
-      and touches_three_or_none(board, holes)
+      and touches_or_misses(board, holes, 3)
       and start & holes != 0
       and finish & holes == 0
   }
@@ -157,22 +150,12 @@ spec fn are_on(board: Board, holes: Holes) -> Bool {
   every hole: Hole { hole < board.size() or not has(holes, hole) }
 }
 
-spec fn touches_three_or_none(board: Board, holes: Holes) -> Bool {
+// Whether every jump touches this many of the holes, or none.
+spec fn touches_or_misses(board: Board, holes: Holes, count: Int) -> Bool {
   every jump: Jump {
     if is_straight(board.grid, board.places, jump) {
-      Int(has(holes, jump.from)) + Int(has(holes, jump.over)) + Int(has(holes, jump.to)) is 0 | 3
-    }
-  }
-}
-
-spec fn are_marks(board: Board, weights: [Int]) -> Bool {
-  weights.size == board.size() and every weight in weights { weight == 0 or weight == 1 }
-}
-
-spec fn touches_two_or_none(board: Board, marks: [Int]) -> Bool {
-  every jump: Jump {
-    if is_straight(board.grid, board.places, jump) {
-      marks[jump.from] + marks[jump.over] + marks[jump.to] is 0 | 2
+      touched = Int(has(holes, jump.from)) + Int(has(holes, jump.over)) + Int(has(holes, jump.to))
+      touched == 0 or touched == count
     }
   }
 }
@@ -181,14 +164,6 @@ pub spec fn never_gains(board: Board, weights: [Int]) -> Bool {
   every jump: Jump {
     if is_straight(board.grid, board.places, jump) {
       weights[jump.to] <= weights[jump.from] + weights[jump.over]
-    }
-  }
-}
-
-pub spec fn keeps_parity(board: Board, weights: [Int]) -> Bool {
-  every jump: Jump {
-    if is_straight(board.grid, board.places, jump) {
-      (weights[jump.to] - weights[jump.from] - weights[jump.over]) % 2 == 0
     }
   }
 }
@@ -217,20 +192,47 @@ proof fn last_jump_shows(board: Board, pegs: Holes, jumps: [Jump], finish: Holes
 
 proof fn parity_never_changes(
   board: Board,
-  weights: [Int],
+  holes: Holes,
   pegs: Holes,
   jumps: [Jump],
   finish: Holes,
 ) {
-  require weights.size == board.size(), keeps_parity(board, weights)
+  require touches_or_misses(board, holes, 2)
   claim if leads(board, pegs, jumps, finish) {
-    (total(weights, pegs) - total(weights, finish)) % 2 == 0
+    ((pegs & holes).count_ones() - (finish & holes).count_ones()) % 2 == 0
   }
 
   if jumps.size > 0 and leads(board, pegs, jumps, finish) {
-    total_after_jump(board, weights, pegs, jumps[0])
-    parity_never_changes(board, weights, jumps[0].play(pegs), jumps[1..], finish)
+    count_after_jump(holes, pegs, jumps[0])
+    parity_never_changes(board, holes, jumps[0].play(pegs), jumps[1..], finish)
   }
+}
+
+proof fn count_after_jump(holes: Holes, pegs: Holes, jump: Jump) {
+  require jump.is_open(pegs), jump.from != jump.over
+  claim (jump.play(pegs) & holes).count_ones()
+    == (pegs & holes).count_ones()
+      + Int(has(holes, jump.to))
+      - Int(has(holes, jump.from))
+      - Int(has(holes, jump.over))
+
+  others = pegs & ~only(jump.from) & ~only(jump.over)
+  count_with_one_more(holes, others, jump.to)
+  count_with_one_more(holes, others, jump.from)
+  count_with_one_more(holes, others | only(jump.from), jump.over)
+  prove others | only(jump.from) | only(jump.over) == pegs by bits
+}
+
+proof fn count_with_one_more(holes: Holes, pegs: Holes, hole: Hole) {
+  require not has(pegs, hole)
+  claim ((pegs | only(hole)) & holes).count_ones()
+    == (pegs & holes).count_ones() + Int(has(holes, hole))
+
+  prove (pegs | only(hole)) & holes
+    == if has(holes, hole) { (pegs & holes) | only(hole) } else { pegs & holes } by bits
+  prove not has(pegs & holes, hole) by bits
+
+  one_more_peg(pegs & holes, hole)
 }
 
 proof fn total_never_rises(
@@ -250,7 +252,7 @@ proof fn total_never_rises(
 }
 
 proof fn piece_keeps_a_peg(board: Board, holes: Holes, pegs: Holes, jumps: [Jump], finish: Holes) {
-  require touches_three_or_none(board, holes)
+  require touches_or_misses(board, holes, 3)
   claim if leads(board, pegs, jumps, finish) and pegs & holes != 0 { finish & holes != 0 }
 
   if jumps.size > 0 and leads(board, pegs, jumps, finish) {

@@ -14,14 +14,14 @@ test "a puzzle needs pegs to spare, a first jump and a last one" {
 
 test "a parity class has to hold for every jump, and tell the start from the finish" {
   puzzle = row("o o . .", ". . . o")
-  expect Obstacle.parity([1, 1, 0, 1]).blocks(puzzle)
-  expect not Obstacle.parity([1, 1, 0, 0]).blocks(row("o o . .", "o . . ."))
-  expect not Obstacle.parity([0, 1, 1, 0]).blocks(row("o o . .", ". . o ."))
+  expect Obstacle.parity(0b1011).blocks(puzzle)
+  expect not Obstacle.parity(0b0011).blocks(row("o o . .", "o . . ."))
+  expect not Obstacle.parity(0b0110).blocks(row("o o . .", ". . o ."))
 }
 
-// It would be printed as the class with only hole 4, which a jump touches once.
-test "a parity class can only have weights that can be marked" {
-  expect not Obstacle.parity([3, -1, 0, 1]).blocks(row("o o . .", ". . . o"))
+// A hole that's off the board couldn't be shown in the picture.
+test "a parity class can only have holes that can be marked" {
+  expect not Obstacle.parity(0b1_1011).blocks(row("o o . .", ". . . o"))
 }
 
 test "a weighting has to hold for every jump, and favor the finish" {

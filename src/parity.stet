@@ -1,14 +1,12 @@
 // Finds parity classes. A class is a set of holes of which every jump touches none or two, so that
 // the number of pegs in it stays odd or stays even.
-import ./board { Board, Holes, Puzzle, has, only }
-import ./obstacle { Weights }
+import ./board { Board, Holes, Puzzle, only }
 
-// Returns a class that tells the start from the finish, if there is one, with a 1 for its holes.
-pub fn find(puzzle: Puzzle) -> Weights? {
+// Returns a class that tells the start from the finish, if there is one.
+pub fn find(puzzle: Puzzle) -> Holes? {
   changed = puzzle.start ^ puzzle.finish
   telling = basis(puzzle.board).filter(class => overlaps_oddly(class, changed))
-  smallest = try telling.min_by(class => class.count_ones())
-  List.filled_by(puzzle.board.size(), hole => Int(has(smallest, hole)))
+  telling.min_by(class => class.count_ones())
 }
 
 // Every class is an exclusive or of some of these. This is Gaussian elimination modulo 2. It finds

@@ -21,7 +21,7 @@ test "the French game from the center can't end with one peg" {
 test "a class that's found passes its check" (seed: Seed, finish: u16) {
   board = seed.puzzle().board
   puzzle = Puzzle { ..seed.puzzle(), finish: finish & samples.all_holes(board) }
-  if find(puzzle) is some(weights) { expect Obstacle.parity(weights).blocks(puzzle) }
+  if find(puzzle) is some(class) { expect Obstacle.parity(class).blocks(puzzle) }
 }
 
 // An answer from a search says that no class rules the puzzle out.

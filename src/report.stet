@@ -2,7 +2,7 @@
 import ./board { Board, Holes, Jump, Puzzle, has, total }
 import ./drawing { is_tidy }
 import ./memory { Budget }
-import ./obstacle { Obstacle, weigh }
+import ./obstacle { Obstacle, pegs_in, weigh }
 import ./picture { draw, is_picture }
 import ./solver { Verdict }
 import ./survey { Mark, Question }
@@ -95,13 +95,13 @@ fn impossibility(puzzle: Puzzle, found: Obstacle) -> Text {
       The finish has no such line.
 
       """
-    :parity(weights) => """
+    :parity(holes) => """
       Impossible, by a parity class. Count the pegs in the holes marked x:
 
-      {draw(board, weights.map(weight => if weight == 1 { "x" } else { "." }))}
+      {draw_marked(board, holes)}
       Every jump touches two marked holes or none, so the count stays odd or stays even.
       {checked}
-      The count is {weigh(weights, start)} at the start and {weigh(weights, finish)} at the finish.
+      The count is {pegs_in(holes, start)} at the start and {pegs_in(holes, finish)} at the finish.
 
       """
     :pagoda(weights) => """
@@ -131,8 +131,6 @@ fn draw_marked(board: Board, holes: Holes) -> Text {
 
   draw(board, List.filled_by(board.size(), hole => if has(holes, hole) { "x" } else { "." }))
 }
-
-fn pegs_in(holes: Holes, pegs: Holes) -> Int { (pegs & holes).count_ones() }
 
 // Says that no hole was found for the last peg, above the survey that shows why. While any hole is
 // undecided, the peg may yet end there, so that isn't called impossible.
@@ -236,19 +234,21 @@ spec fn states_obstacle(text: [u8], puzzle: Puzzle, found: Obstacle) -> Bool {
       )
     :no_first_jump => text.starts_with("Impossible: no jump can be made from the start")
     :no_last_jump => text.starts_with("Impossible: no jump can end in the finish")
-    :parity(marks) => text.starts_with("Impossible, by a parity class")
-      and has_picture(text, board, marks.map(mark => if mark == 1 { "x" } else { "." }))
-      and ends_with_totals(text, puzzle, marks)
+    :parity(holes) =>
+      text.starts_with("Impossible, by a parity class") and shows_marked(text, puzzle, holes)
     :pagoda(weights) => text.starts_with("Impossible, by a pagoda function")
       and has_picture(text, board, weights.map(weight => signed_decimal(weight)))
-      and ends_with_totals(text, puzzle, weights)
+      and ends_with_sums(text, total(weights, start), total(weights, finish))
     :piece(holes) => text.starts_with("Impossible, by counting pegs in one piece")
-      and has_picture(text, board, marks_for(board, holes))
-      and text.ends_with(
-        " is {(start & holes).count_ones()} at the start"
-          + " and {(finish & holes).count_ones()} at the finish.\n"
-      )
+      and shows_marked(text, puzzle, holes)
   }
+}
+
+// Whether the text has a picture with an x in each of the holes, and ends by counting their pegs.
+spec fn shows_marked(text: [u8], puzzle: Puzzle, holes: Holes) -> Bool {
+  Puzzle { board, start, finish } = puzzle
+  has_picture(text, board, marks_for(board, holes))
+    and ends_with_sums(text, (start & holes).count_ones(), (finish & holes).count_ones())
 }
 
 spec fn marks_for(board: Board, holes: Holes) -> [[u8]] {
@@ -261,7 +261,6 @@ spec fn has_picture(text: [u8], board: Board, labels: [[u8]]) -> Bool {
   }
 }
 
-spec fn ends_with_totals(text: [u8], puzzle: Puzzle, weights: [Int]) -> Bool {
-  (before, after) = (total(weights, puzzle.start), total(weights, puzzle.finish))
+spec fn ends_with_sums(text: [u8], before: Int, after: Int) -> Bool {
   text.ends_with(" is {before} at the start and {after} at the finish.\n")
 }
