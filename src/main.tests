@@ -1,6 +1,7 @@
 // These tests run the real main on a simulated machine.
 import server/scenarios { CommandResult, run_command, write_file }
-import ./samples
+import ./board { Grid }
+import ./samples { centered }
 import ./shortcut
 
 const short_row = "square\nstart\no o . .\nfinish\n. . . o\n"
@@ -20,13 +21,9 @@ test "a puzzle is read from a file or from standard input" with scenarios {
 
 test "bad input exits with 2" with scenarios {
   with_tool(() => {
-    expect run_command("x")
-      == CommandResult { exit_code: 2, stderr: "pegjump: \"x\": no such file or folder\n" }
-    expect run_command("", input: "square\nstart\noo.\nfinish\n..o\n") == CommandResult {
-      exit_code: 2,
-      stderr: "pegjump: line 3: put a space between the holes in a row\n",
-    }
-
+    expect run_command("x") == refused("\"x\": no such file or folder")
+    expect run_command("", input: "square\nstart\noo.\nfinish\n..o\n")
+      == refused("line 3: put a space between the holes in a row")
     expect run_command("--fast").exit_code == 2
   })
 }
@@ -47,13 +44,8 @@ test "--help prints the options" with scenarios {
   })
 }
 
-fn refused_comment(line: Int) -> CommandResult {
-  CommandResult {
-    exit_code: 2,
-    stderr: "pegjump: line {line}: # begins a comment, so leave a space where there's no hole, "
-      + "or put a word in the comment\n",
-  }
-}
+const unclear_comment =
+  "# begins a comment, so leave a space where there's no hole, or put a word in the comment"
 
 test "a # that may stand for a missing hole is refused" with scenarios {
   with_tool(() => {
@@ -78,14 +70,14 @@ test "a # that may stand for a missing hole is refused" with scenarios {
 
       """
     write_file("english.txt", english)
-    expect run_command("english.txt") == refused_comment(3)
+    expect run_command("english.txt") == refused("line 3: {unclear_comment}")
 
     for (file, line) in [
       ("square\nstart\no o o\n# # #\no o o\n. . .\nfinish\n. . .\n# # #\n. . .\no o o\n", 4),
       ("square\r\nstart\r\no o . # o\r\nfinish\r\n. . o # .\r\n", 3),
       ("triangular\n# a first try\nstart\no o .\n\nfinish\n. . o\n#\n", 8),
     ] {
-      expect run_command("", input: file) == refused_comment(line)
+      expect run_command("", input: file) == refused("line {line}: {unclear_comment}")
     }
   })
 }
@@ -118,14 +110,12 @@ test "a puzzle can have 256 KB, and no more" with scenarios {
   with_tool(() => {
     longest = "{short_row}# padding".pad_end(256 * 1024, '#')
     expect run_command("", input: longest) == run_command("row.txt")
-    expect run_command("", input: longest + "#")
-      == CommandResult { exit_code: 2, stderr: "pegjump: a puzzle can have at most 256 KB\n" }
+    expect run_command("", input: longest + "#") == refused("a puzzle can have at most 256 KB")
   })
 }
 
-// Takes the rows of each drawing with slashes between them.
-fn run_square(start: Str, finish: Str) -> CommandResult {
-  run_command("", input: "square\nstart\n{start}\nfinish\n{finish}\n".replace("/", "\n"))
+fn run_drawn(grid: Grid, start: Str, finish: Str, arguments: Str = "") -> CommandResult {
+  run_command(arguments, input: samples.file_with(grid, start, finish))
 }
 
 fn printed(exit_code: u8, lines: [Str]) -> CommandResult {
@@ -134,22 +124,23 @@ fn printed(exit_code: u8, lines: [Str]) -> CommandResult {
 
 test "a puzzle that starts at its finish is solved" with scenarios {
   with_tool(() => {
-    expect run_square("o o", "o o") == printed(0, ["Solved in 0 jumps: the start is the finish."])
+    expect run_drawn(:square, "o o", "o o")
+      == printed(0, ["Solved in 0 jumps: the start is the finish."])
   })
 }
 
 test "the simplest obstacles are put in words" with scenarios {
   with_tool(() => {
-    expect run_square("o o .", "o o o") == printed(1, [
+    expect run_drawn(:square, "o o .", "o o o") == printed(1, [
       "Impossible, by counting pegs. Every jump removes one.",
       "The start has 2 and the finish has 3.",
     ])
-    expect run_square("o o o", "o . .")
+    expect run_drawn(:square, "o o o", "o . .")
       == printed(1, ["Impossible: no jump can be made from the start."])
 
     // A peg between two empty holes is in line with them, but no jump leaves it there.
     for finish in [". . .", ". o ."] {
-      expect run_square("o o .", finish) == printed(1, [
+      expect run_drawn(:square, "o o .", finish) == printed(1, [
         "Impossible: no jump can end in the finish.",
         "A jump leaves a peg at one end of three adjacent holes in a line, with the other two empty.",
         "The finish has no such line.",
@@ -160,7 +151,7 @@ test "the simplest obstacles are put in words" with scenarios {
 
 test "a parity class is drawn" with scenarios {
   with_tool(() => {
-    expect run_square("o o . .", ". . . o") == printed(1, [
+    expect run_drawn(:square, "o o . .", ". . . o") == printed(1, [
       "Impossible, by a parity class. Count the pegs in the holes marked x:",
       "",
       "  x x . x",
@@ -174,7 +165,7 @@ test "a parity class is drawn" with scenarios {
 
 test "a pagoda function is drawn" with scenarios {
   with_tool(() => {
-    expect run_square("o o . . . .", ". . . . . o") == printed(1, [
+    expect run_drawn(:square, "o o . . . .", ". . . . . o") == printed(1, [
       "Impossible, by a pagoda function. Add up these weights, for the holes that have pegs:",
       "",
       "  -1   1   0   1   1   2",
@@ -212,7 +203,11 @@ test "a piece that would have to be emptied is drawn, with any memory" with scen
 
 test "of several such pieces, the one with the lowest hole is drawn" with scenarios {
   with_tool(() => {
-    expect run_square(". . .//. o o o//o o o .//o o o o", ". . .//. . . .//. . . .//. . . o")
+    expect run_drawn(
+      :square,
+      ". . .//. o o o//o o o .//o o o o",
+      ". . .//. . . .//. . . .//. . . o",
+    )
       == printed(1, [
         piece_opening,
         "",
@@ -233,7 +228,7 @@ test "of several such pieces, the one with the lowest hole is drawn" with scenar
 
 test "a board in pieces can be solved, if each that has a peg keeps one" with scenarios {
   with_tool(() => {
-    expect run_square(". . .//o o .//o o o", ". . .//. . o//o o o") == printed(0, [
+    expect run_drawn(:square, ". . .//o o .//o o o", ". . .//. . o//o o o") == printed(0, [
       "Solved in 1 jump. The holes are numbered like this:",
       "",
       "  1 2 3",
@@ -304,7 +299,7 @@ test "a large board in two pieces can't end with one peg" with scenarios {
 
 test "a solution is listed below a key to the holes" with scenarios {
   with_tool(() => {
-    expect run_square("o o ./    o/    .", ". . ./    ./    o") == printed(0, [
+    expect run_drawn(:square, "o o ./    o/    .", ". . ./    ./    o") == printed(0, [
       "Solved in 2 jumps. The holes are numbered like this:",
       "",
       "  1 2 3",
@@ -340,7 +335,8 @@ test "an answer that rests on tallies says so, with no count" with scenarios {
     expect run_command("", input: samples.file_of(puzzle)) == expected
 
     // Here the census's first and last jumps already leave it no case.
-    expect run_square(
+    expect run_drawn(
+      :square,
       "o o o o o/o o o . o o ./o o o o o o o",
       ". . . . o/. . . . . . ./. . . . . . .",
     ) == expected
@@ -361,15 +357,10 @@ test "tallies rule a puzzle out though it's drawn the hard way round" with scena
         ". . ./. . ./. . ./. . . . . . . . ./. . o . . . o . ./. . . . . . . . ./. . ./. . ./. . .",
       ),
     ] {
-      file = "square\nstart\n{centered(start)}\nfinish\n{centered(finish)}\n"
-      expect run_command(arguments, input: file) == printed(1, [by_tallies, no_short_proof])
+      expect run_drawn(:square, centered(start), centered(finish), arguments)
+        == printed(1, [by_tallies, no_short_proof])
     }
   })
-}
-
-// Takes the rows of a drawing that's nine holes wide, with slashes between them.
-fn centered(rows: Str) -> Text {
-  rows.split('/').map(row => " ".repeat((17 - row.size) / 2) + row).join("\n")
 }
 
 test "an answer from the full search counts its positions" with scenarios {
@@ -790,10 +781,9 @@ test "--last any ends in the lowest hole that's solved" with scenarios {
 
 test "--last any checks a drawn finish, and ignores its pegs" with scenarios {
   with_tool(() => {
-    start = "    .\n   . .\n  . o .\n . o . .\no o . o o"
-    finish = "    .\n   . .\n  . . .\n . . . .\n. . . . o"
-    file = "triangular\nstart\n{start}\nfinish\n{finish}\n"
-    expect run_command("--last any", input: file) == printed(0, [
+    start = "    ./   . ./  . o ./ . o . ./o o . o o"
+    finish = "    ./   . ./  . . ./ . . . ./. . . . o"
+    expect run_drawn(:triangular, start, finish, "--last any") == printed(0, [
       "Solved in 5 jumps. The holes are numbered like this:",
       "",
       "           1",
@@ -1005,10 +995,9 @@ test "a solution from the full search is listed" with scenarios {
 
 test "tallies rule a puzzle out on a triangular grid" with scenarios {
   with_tool(() => {
-    start = "     o\n    o o\n   o o .\n  o o o o\n . o o o o\no o o . o o"
-    finish = "     o\n    . o\n   o o .\n  o o . o\n . o o . .\no . o . . o"
-    expect run_command("", input: "triangular\nstart\n{start}\nfinish\n{finish}\n")
-      == printed(1, [by_tallies, no_short_proof])
+    start = "     o/    o o/   o o ./  o o o o/ . o o o o/o o o . o o"
+    finish = "     o/    . o/   o o ./  o o . o/ . o o . ./o . o . . o"
+    expect run_drawn(:triangular, start, finish) == printed(1, [by_tallies, no_short_proof])
   })
 }
 

@@ -1,5 +1,7 @@
 import random
-import ./samples { Seed, all_holes, english, plain_jumps, plain_mover, rectangle, triangle }
+import ./samples {
+  Seed, all_holes, english, plain_jumps, plain_mover, random_pegs, rectangle, triangle,
+}
 
 fn next_positions(mover: Mover, pegs: Holes, direction: Direction) -> List<Holes> {
   var positions = List<Holes>()
@@ -25,8 +27,7 @@ test "it finds the plain model's jumps on large boards" {
   for board in [english(), triangle(10), rectangle(8, 8), rectangle(1, 64), rectangle(64, 1)] {
     mover = plain_mover(board)
     for _ in 0..20 {
-      pegs = u64(rng.below(1 << 32)) << 32 | u64(rng.below(1 << 32))
-      expect_plain_jumps(board, mover, pegs & all_holes(board))
+      expect_plain_jumps(board, mover, random_pegs(board, edit rng))
     }
   }
 }

@@ -1,13 +1,17 @@
 // Boards and puzzles for the tests, and a plain model of the game.
+import random
 import ./board { Board, Grid, Hole, Holes, Place, Puzzle, has, only }
 import ./drawing
 import ./mover { Mover }
 import ./picture
 
 // Takes the rows of each drawing with slashes between them.
+pub fn file_with(grid: Grid, start: Str, finish: Str) -> Text {
+  "{grid}\nstart\n{start}\nfinish\n{finish}\n".replace("/", "\n")
+}
+
 pub fn drawn(grid: Grid, start: Str, finish: Str) -> Puzzle {
-  file = "{grid}\nstart\n{start}\nfinish\n{finish}".replace("/", "\n")
-  drawing.parse(file) catch e { panic("{e.problem}") }
+  drawing.parse(file_with(grid, start, finish)) catch e { panic("{e.problem}") }
 }
 
 pub fn file_of(puzzle: Puzzle) -> Text {
@@ -31,14 +35,19 @@ pub fn french() -> Board {
   board_of(:square, "    o o o/  o o o o o/{"o o o o o o o/".repeat(3)}  o o o o o/    o o o")
 }
 
-fn centered(widths: [Int]) -> Board {
-  board_of(:square, widths.map(width => " ".repeat(9 - width) + "o ".repeat(width)).join("/"))
+// Indents each of the rows to the middle of a drawing that's nine holes wide.
+pub fn centered(rows: Str) -> Text {
+  rows.split('/').map(row => " ".repeat((18 - row.size) / 2) + row).join("/")
 }
 
-pub fn diamond() -> Board { centered([1, 3, 5, 7, 9, 7, 5, 3, 1]) }
+fn with_widths(widths: [Int]) -> Board {
+  board_of(:square, centered(widths.map(width => "o ".repeat(width)).join("/")))
+}
+
+pub fn diamond() -> Board { with_widths([1, 3, 5, 7, 9, 7, 5, 3, 1]) }
 
 // Wiegleb's board.
-pub fn long_cross() -> Board { centered([3, 3, 3, 9, 9, 9, 3, 3, 3]) }
+pub fn long_cross() -> Board { with_widths([3, 3, 3, 9, 9, 9, 3, 3, 3]) }
 
 pub fn rectangle(rows: Int, columns: Int) -> Board {
   board_of(:square, "{"o ".repeat(columns)}/".repeat(rows))
@@ -55,6 +64,11 @@ pub fn plain_mover(board: Board) -> Mover {
 }
 
 pub fn all_holes(board: Board) -> Holes { ~u64(0) >> (64 - board.size()) }
+
+// Each hole is as likely to have a peg as not.
+pub fn random_pegs(board: Board, edit rng: random.Rng) -> Holes {
+  (u64(rng.below(1 << 32)) << 32 | u64(rng.below(1 << 32))) & all_holes(board)
+}
 
 // Begins with one hole empty, and ends with one peg. The holes are numbered from 1, as printed.
 pub fn one_to_one(board: Board, vacancy: Int, survivor: Int) -> Puzzle {

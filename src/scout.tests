@@ -1,6 +1,6 @@
 import random
 import ./board { Board }
-import ./samples { Seed, all_holes, english, one_to_one, plain_reachable, rectangle, triangle }
+import ./samples { Seed, english, one_to_one, plain_reachable, random_pegs, rectangle, triangle }
 
 fn scout_for(puzzle: Puzzle, direction: Direction) -> Scout {
   Scout(puzzle, Terrain(puzzle.board), puzzle.board.jumps, direction)
@@ -58,8 +58,8 @@ fn plain_cost(board: Board, goal: Holes, pegs: Holes) -> Int {
 test "each open jump is a candidate, at the cost that's found by starting afresh" {
   var rng = random.new(1)
   for board in [english(), triangle(10), rectangle(8, 8), rectangle(1, 64), rectangle(64, 1)] {
-    start = (u64(rng.below(1 << 32)) << 32 | u64(rng.below(1 << 32))) & all_holes(board)
-    finish = (u64(rng.below(1 << 32)) << 32 | u64(rng.below(1 << 32))) & all_holes(board)
+    start = random_pegs(board, edit rng)
+    finish = random_pegs(board, edit rng)
     scout = scout_for(Puzzle { board, start, finish }, :forward)
     var candidates = Candidates {}
     scout.list_candidates([Entry { views: scout.start, cost: 0 }], edit candidates)

@@ -1,5 +1,5 @@
 import random
-import ./samples { all_holes, one_to_one, plain_mover, plain_reachable, rectangle }
+import ./samples { all_holes, one_to_one, plain_mover, plain_reachable, random_pegs, rectangle }
 
 fn Sieve.admits(self, pegs: Holes) -> Bool {
   var positions: List<Holes> = [pegs]
@@ -43,7 +43,7 @@ test "the tables agree with adding up the weights, in every byte" {
   var sieve = Sieve(puzzle, direction), rng = random.new(1)
   for weights in [stripes, slope] { sieve.add(weights) }
   for _ in 0..200 {
-    pegs = u64(rng.below(1 << 32)) << 32 | u64(rng.below(1 << 32))
+    pegs = random_pegs(board, edit rng)
     is_possible = [stripes, slope].all(weights => match direction {
       :forward => weigh(weights, pegs) >= weigh(weights, puzzle.finish)
       :backward => weigh(weights, pegs) <= weigh(weights, puzzle.start)
