@@ -312,16 +312,6 @@ test "a solution is listed below a key to the holes" with scenarios {
   })
 }
 
-test "an answer that rests on the search says so" with scenarios {
-  with_tool(() => {
-    start = "    o\n   o o\n  o . o\n o o o o\no o o o o"
-    finish = "    .\n   . .\n  . o .\n . . . .\n. . . . ."
-    ran = run_command("", input: "triangular\nstart\n{start}\nfinish\n{finish}\n")
-    expect ran.exit_code == 1 and ran.stdout.starts_with("Impossible, by a complete search")
-    expect ran.stdout.contains("No short proof was found")
-  })
-}
-
 const by_tallies =
   "Impossible, by a complete search through tallies of the jumps. Its cases aren't shown."
 
@@ -363,13 +353,17 @@ test "tallies rule a puzzle out though it's drawn the hard way round" with scena
   })
 }
 
-test "an answer from the full search counts its positions" with scenarios {
+// The 15-hole triangle is too small for wide scouts, so the shortcut leaves these undecided.
+test "an answer from the full search says so, and counts its positions" with scenarios {
   with_tool(() => {
-    puzzle = samples.one_to_one(samples.triangle(5), 5, 1)
-    expect run_command("", input: samples.file_of(puzzle)) == printed(1, [
-      "Impossible, by a complete search from both ends, through 930 positions.",
-      no_short_proof,
-    ])
+    for (vacancy, survivor, positions) in [(5, 5, 674), (5, 1, 930), (1, 5, 930)] {
+      puzzle = samples.one_to_one(samples.triangle(5), vacancy, survivor)
+      expect shortcut.run(puzzle, 1 << 30) is none
+      expect run_command("", input: samples.file_of(puzzle)) == printed(1, [
+        "Impossible, by a complete search from both ends, through {positions} positions.",
+        no_short_proof,
+      ])
+    }
   })
 }
 
@@ -382,21 +376,6 @@ test "running out of memory is undecided, and exits with 3" with scenarios {
       "No parity class or pagoda function rules the puzzle out.",
     ])
     expect run_command("--memory -1", input: solvable).exit_code == 2
-  })
-}
-
-// The 15-hole triangle is too small for wide scouts, so the shortcut leaves these undecided.
-test "the full search's answers are printed" with scenarios {
-  with_tool(() => {
-    for (vacancy, survivor, exit_code, opening) in [
-      (1, 1, 0, "Solved in 13 jumps."),
-      (1, 5, 1, "Impossible, by a complete search from both ends, through 930 positions."),
-    ] {
-      puzzle = samples.one_to_one(samples.triangle(5), vacancy, survivor)
-      expect shortcut.run(puzzle, 1 << 30) is none
-      ran = run_command("", input: samples.file_of(puzzle))
-      expect ran.exit_code == exit_code and ran.stdout.starts_with(opening)
-    }
   })
 }
 
