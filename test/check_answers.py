@@ -65,22 +65,6 @@ def play_at_random(rng, jumps, pegs, pegs_left):
     return pegs
 
 
-def is_true(reason, jumps, start, finish):
-    """Takes one of the simplest obstacles at its word. It's false if the words are unknown."""
-    meanings = {
-        "Impossible, by counting pegs. Every jump removes one."
-        f" The start has {len(start)} and the finish has {len(finish)}.":
-            start != finish and len(start) <= len(finish),
-        "Impossible: no jump can be made from the start.":
-            not any(a in start and b in start and c not in start for a, b, c in jumps),
-        "Impossible: no jump can end in the finish."
-        " A jump leaves a peg at one end of three adjacent holes in a line,"
-        " with the other two empty. The finish has no such line.":
-            not any(finish & {a, b, c} in ({a}, {c}) for a, b, c in jumps),
-    }
-    return meanings.get(" ".join(reason.split()), False)
-
-
 def run(grid, places, start, finish, megabytes, options=()):
     puzzle = f"{grid}\nstart\n{draw(places, start)}\nfinish\n{draw(places, finish)}\n"
     command = [os.environ["PROGRAM"], "--memory", str(megabytes), *options]
@@ -92,46 +76,106 @@ def labels_in(proof):
     return " ".join(re.findall(r"(?m)^ .*", proof)).split()
 
 
+Puzzle = collections.namedtuple("Puzzle", "places jumps start finish")
+
+
+def emptied_pieces(puzzle):
+    places, jumps, start, finish = puzzle
+    return [piece for piece in pieces(places, jumps) if piece & start and not piece & finish]
+
+
+def check_no_piece_is_emptied(puzzle, _answer):
+    assert not emptied_pieces(puzzle)
+
+
+def check_solution(puzzle, answer):
+    check_no_piece_is_emptied(puzzle, answer)
+    pegs = puzzle.start
+    for numbers in re.findall(r"(\d+) over (\d+) to (\d+)", answer):
+        a, b, c = (int(number) - 1 for number in numbers)
+        assert (a, b, c) in puzzle.jumps and a in pegs and b in pegs and c not in pegs
+        pegs = pegs - {a, b} | {c}
+    assert pegs == puzzle.finish
+
+
+def check_too_few_pegs(puzzle, answer):
+    _, _, start, finish = puzzle
+    assert start != finish and len(start) <= len(finish)
+    assert answer == (
+        "Impossible, by counting pegs. Every jump removes one.\n"
+        f"The start has {len(start)} and the finish has {len(finish)}.\n"
+    )
+
+
+def check_no_first_jump(puzzle, answer):
+    _, jumps, start, _ = puzzle
+    assert not any(a in start and b in start and c not in start for a, b, c in jumps)
+    assert answer == "Impossible: no jump can be made from the start.\n"
+
+
+def check_no_last_jump(puzzle, answer):
+    assert not any(puzzle.finish & {a, b, c} in ({a}, {c}) for a, b, c in puzzle.jumps)
+    assert answer == (
+        "Impossible: no jump can end in the finish.\n"
+        "A jump leaves a peg at one end of three adjacent holes in a line,"
+        " with the other two empty.\n"
+        "The finish has no such line.\n"
+    )
+
+
+def read_weights(puzzle, answer):
+    """Returns the picture's weights, with 1 for an x, and the two totals that it has to state."""
+    weights = [int({"x": 1, ".": 0}.get(label, label)) for label in labels_in(answer)]
+    assert len(weights) == len(puzzle.places)
+    before, after = (sum(weights[hole] for hole in pegs) for pegs in (puzzle.start, puzzle.finish))
+    assert f"all {len(puzzle.jumps)} possible jumps" in answer
+    assert f"is {before} at the start and {after} at the finish" in answer
+    return weights, before, after
+
+
+def check_parity_class(puzzle, answer):
+    weights, before, after = read_weights(puzzle, answer)
+    assert all(sum(weights[hole] for hole in jump) in (0, 2) for jump in puzzle.jumps)
+    assert (before - after) % 2 == 1
+
+
+def check_pagoda_function(puzzle, answer):
+    weights, before, after = read_weights(puzzle, answer)
+    assert all(weights[c] <= weights[a] + weights[b] for a, b, c in puzzle.jumps)
+    assert before < after
+
+
+def check_piece(puzzle, answer):
+    _, before, after = read_weights(puzzle, answer)
+    piece = {hole for hole, label in enumerate(labels_in(answer)) if label == "x"}
+    assert piece == emptied_pieces(puzzle)[0] and (before, after) == (len(puzzle.start & piece), 0)
+    assert all(len(piece & set(jump)) in (0, 3) for jump in puzzle.jumps)
+
+
+# Each kind of answer, with how it begins, its exit code and what checks the rest of it.
+KINDS = {
+    "solved": ("Solved in", 0, check_solution),
+    "too few pegs": ("Impossible, by counting pegs.", 1, check_too_few_pegs),
+    "no first jump": ("Impossible: no jump can be made", 1, check_no_first_jump),
+    "no last jump": ("Impossible: no jump can end", 1, check_no_last_jump),
+    "parity class": ("Impossible, by a parity class", 1, check_parity_class),
+    "pagoda function": ("Impossible, by a pagoda function", 1, check_pagoda_function),
+    "piece": ("Impossible, by counting pegs in one piece", 1, check_piece),
+    "complete search": ("Impossible, by a complete search", 1, check_no_piece_is_emptied),
+    "undecided": ("Undecided", 3, check_no_piece_is_emptied),
+}
+
+
 def check(grid, places, start, finish, megabytes=16):
     """Returns the kind of answer that the program gave."""
-    puzzle, ran = run(grid, places, start, finish, megabytes)
-    context = puzzle + ran.stdout + ran.stderr
-    jumps = all_jumps(grid, places)
-    kind = re.match(r"Solved|Undecided|Impossible(, by a \w+)?|", ran.stdout)[0]
-    assert ran.returncode == {"Solved": 0, "Undecided": 3}.get(kind, 1) and kind, context
-    emptied = [piece for piece in pieces(places, jumps) if piece & start and not piece & finish]
-    assert not (emptied and kind.endswith(("Solved", "Undecided", "complete"))), context
-
-    if kind == "Solved":
-        pegs = start
-        for numbers in re.findall(r"(\d+) over (\d+) to (\d+)", ran.stdout):
-            a, b, c = (int(number) - 1 for number in numbers)
-            assert (a, b, c) in jumps and a in pegs and b in pegs and c not in pegs, context
-            pegs = pegs - {a, b} | {c}
-        assert pegs == finish, context
-    elif kind.endswith(("parity", "pagoda")):
-        labels = labels_in(ran.stdout)
-        weights = [int({"x": 1, ".": 0}.get(label, label)) for label in labels]
-        before, after = (sum(weights[hole] for hole in pegs) for pegs in (start, finish))
-        assert len(weights) == len(places), context
-        assert f"all {len(jumps)} possible jumps" in ran.stdout, context
-        assert f"is {before} at the start and {after} at the finish" in ran.stdout, context
-        if kind.endswith("parity"):
-            assert all(sum(weights[hole] for hole in jump) in (0, 2) for jump in jumps), context
-            assert (before - after) % 2 == 1, context
-        else:
-            assert all(weights[c] <= weights[a] + weights[b] for a, b, c in jumps), context
-            assert before < after, context
-    elif ran.stdout.startswith("Impossible, by counting pegs in one piece"):
-        kind = "Impossible, by a piece"
-        labels = labels_in(ran.stdout)
-        piece = {hole for hole, label in enumerate(labels) if label == "x"}
-        assert len(labels) == len(places) and piece == emptied[0], context
-        assert all(len(piece & set(jump)) in (0, 3) for jump in jumps), context
-        assert f"all {len(jumps)} possible jumps" in ran.stdout, context
-        assert f"is {len(start & piece)} at the start and 0 at the finish" in ran.stdout, context
-    elif kind == "Impossible":
-        assert is_true(ran.stdout, jumps, start, finish), context
+    file, ran = run(grid, places, start, finish, megabytes)
+    try:
+        [kind] = [kind for kind, (opening, *_) in KINDS.items() if ran.stdout.startswith(opening)]
+        _, exit_code, check_the_rest = KINDS[kind]
+        assert ran.returncode == exit_code
+        check_the_rest(Puzzle(places, all_jumps(grid, places), start, finish), ran.stdout)
+    except Exception as error:
+        raise AssertionError(f"a wrong answer:\n{file}{ran.stdout}{ran.stderr}") from error
     return kind
 
 
@@ -191,7 +235,7 @@ def check_survey():
         for vacancy, survivor in puzzles:
             kind = check(grid, places, set(range(len(places))) - {vacancy}, {survivor}, 1024)
             is_solvable = ((vacancy, survivor) in listed) == are_solvable
-            assert kind.startswith("Solved" if is_solvable else "Impossible"), (vacancy, survivor)
+            assert kind != "undecided" and (kind == "solved") == is_solvable, (vacancy, survivor)
 
 
 def check_full_search_starts():
@@ -204,7 +248,7 @@ def check_full_search_starts():
             holes = [hole for copy in copies for hole in copy]
             if len(set(holes)) == len(holes):
                 landings = {to for _, _, to in copies}
-                assert check(grid, places, set(holes) - landings, landings, 0) == "Undecided"
+                assert check(grid, places, set(holes) - landings, landings, 0) == "undecided"
                 break
         else:
             raise AssertionError(f"no symmetric puzzle on {draw(places, set())}")
@@ -231,7 +275,7 @@ def check_boards_in_pieces():
         start = set(holes) - {2, len(places) - 1}
         kinds = {check(grid, places, start, {last}, 1024 * (last % 2)) for last in holes}
         kinds |= {check(grid, places, start - {a}, {0}, 0) for a in holes}
-        assert "Impossible, by a piece" in kinds, (draw(places, start), kinds)
+        assert "piece" in kinds, (draw(places, start), kinds)
 
 
 # Each mark, its words in a legend, and how its puzzle's own answer begins.
@@ -352,7 +396,7 @@ def main():
         holes = range(len(places))
         start = set(holes) - set(rng.sample(holes, rng.randint(1, 9)))
         reached = play_at_random(rng, jumps, start, rng.randint(1, 30))
-        assert check(grid, places, start, reached) == "Solved", draw(places, reached)
+        assert check(grid, places, start, reached) == "solved", draw(places, reached)
 
         # Flipping a line of three keeps the parity classes, so these need a weighting or a search.
         for flips in (1, 20):
@@ -363,7 +407,7 @@ def main():
         kinds[check(grid, places, start, reached ^ {rng.choice(holes)})] += 1
 
     print(dict(kinds))
-    assert kinds["Impossible, by a parity"] > 0 and kinds["Impossible, by a pagoda"] > 0
+    assert kinds["parity class"] > 0 and kinds["pagoda function"] > 0
 
 
 main()
