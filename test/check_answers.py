@@ -183,9 +183,9 @@ def centered(grid, widths):
     return grid, [(r, max(widths) - w + 2 * i) for r, w in enumerate(widths) for i in range(w)]
 
 
-# Each board has its number of puzzles, and the vacancy and survivor of those that can be solved, or
-# of those that can't.
-SURVEY = [
+# The puzzles that start with one hole empty and end with one peg. Each board has its number of them,
+# and the vacancy and survivor of those that can be solved (True), or of those that can't (False).
+KNOWN_RESULTS = [
     (centered("square", [1, 3, 5, 7, 9, 7, 5, 3, 1]), 17, True, {(1, 3), (1, 18), (6, 9), (6, 34)}),
     (centered("square", [3, 3, 3, 9, 9, 9, 3, 3, 3]), 36, False, {(1, 1)}),
     (centered("square", [8] * 8), 18, False, set()),
@@ -228,8 +228,8 @@ def whole_board_puzzles(grid, places):
     ]
 
 
-def check_survey():
-    for (grid, places), count, are_solvable, listed in SURVEY:
+def check_known_results():
+    for (grid, places), count, are_solvable, listed in KNOWN_RESULTS:
         puzzles = whole_board_puzzles(grid, places)
         assert len(puzzles) == count
         for vacancy, survivor in puzzles:
@@ -240,7 +240,7 @@ def check_survey():
 
 def check_full_search_starts():
     """With no memory, a puzzle goes straight to the full search, whose checks have to pass."""
-    for grid, places in BOARDS + [board for board, *_ in SURVEY]:
+    for grid, places in BOARDS + [board for board, *_ in KNOWN_RESULTS]:
         # Making all of these jumps at once keeps the board's symmetries, where they don't overlap.
         images = list(symmetries(grid, places))
         for jump in all_jumps(grid, places):
@@ -290,7 +290,7 @@ MARKS = [
 ]
 
 
-def check_maps(grid, places, start, finish, megabytes):
+def check_surveys(grid, places, start, finish, megabytes):
     """Compares each kind of survey with its puzzles, drawn out one by one. Returns their marks."""
     holes = range(len(places))
     full, images = set(holes), list(symmetries(grid, places))
@@ -329,7 +329,7 @@ def check_maps(grid, places, start, finish, megabytes):
     return seen
 
 
-def check_many_maps():
+def check_many_surveys():
     rng = random.Random(2)
     seen = set()
     for (grid, places), megabytes in [
@@ -344,7 +344,7 @@ def check_many_maps():
     ]:
         start = set(range(len(places))) - {rng.randrange(len(places))}
         finish = play_at_random(rng, all_jumps(grid, places), start, 3)
-        seen |= check_maps(grid, places, start, finish, megabytes)
+        seen |= check_surveys(grid, places, start, finish, megabytes)
     assert seen == {mark for mark, *_ in MARKS}
 
 
@@ -382,16 +382,10 @@ def check_many_endings():
     assert check_any(grid, places, set(range(36)) - {16, 27}, 1) == 0
 
 
-def main():
-    check_small_puzzles()
-    check_boards_in_pieces()
-    check_many_maps()
-    check_many_endings()
-    check_survey()
-    check_full_search_starts()
+def check_random_puzzles(per_board):
     rng = random.Random(1)
     kinds = collections.Counter()
-    for grid, places in BOARDS * int(sys.argv[1] if len(sys.argv) > 1 else 3):
+    for grid, places in BOARDS * per_board:
         jumps = all_jumps(grid, places)
         holes = range(len(places))
         start = set(holes) - set(rng.sample(holes, rng.randint(1, 9)))
@@ -408,6 +402,16 @@ def main():
 
     print(dict(kinds))
     assert kinds["parity class"] > 0 and kinds["pagoda function"] > 0
+
+
+def main():
+    check_small_puzzles()
+    check_boards_in_pieces()
+    check_many_surveys()
+    check_many_endings()
+    check_known_results()
+    check_full_search_starts()
+    check_random_puzzles(int(sys.argv[1]) if len(sys.argv) > 1 else 3)
 
 
 main()
