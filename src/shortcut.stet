@@ -50,8 +50,8 @@ pub fn run(puzzle: Puzzle, memory: Size) -> Outcome? {
 
   widest = widest_scout(puzzle.board, memory)
   var shortcut = Shortcut { puzzle, terrain: Terrain(puzzle.board), widest }
-  var width = first_width, direction = Direction.forward, rng = random.new(0)
-  while width <= widest {
+  var direction = Direction.forward, rng = random.new(0)
+  for width in scout_widths(widest) {
     // Only the census can say "impossible", and the scouts don't touch it.
     invariant shortcut.puzzle == puzzle and shortcut.has_lost_nothing()
 
@@ -64,7 +64,7 @@ pub fn run(puzzle: Puzzle, memory: Size) -> Outcome? {
 
     if shortcut.spend_credit() is some(outcome) { return outcome }
     if width > first_width { shortcut.terrain.shake(edit rng) }
-    (width, direction) = (2 * width, direction.opposite())
+    direction = direction.opposite()
   }
 
   none
@@ -101,15 +101,20 @@ fn widest_scout(board: Board, memory: Size) -> Size {
   min(worthwhile, memory / bytes_per_width)
 }
 
-// What the census is owed if every scout misses.
-fn most_credit(puzzle: Puzzle, memory: Size) -> Int {
-  var credit = 0, width = first_width
-  while width <= widest_scout(puzzle.board, memory) {
-    credit += price(puzzle, width)
+// Each scout is twice as wide as the last.
+fn scout_widths(widest: Size) -> List<Size> {
+  var widths = List<Size>(), width = first_width
+  while width <= widest {
+    widths.push(width)
     width *= 2
   }
 
-  credit
+  widths
+}
+
+// What the census is owed if every one of `run`'s scouts misses.
+fn most_credit(puzzle: Puzzle, memory: Size) -> Int {
+  scout_widths(widest_scout(puzzle.board, memory)).sum(width => price(puzzle, width))
 }
 
 fn price(puzzle: Puzzle, width: Size) -> Int {
