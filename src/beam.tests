@@ -1,7 +1,7 @@
 import ./samples { english, one_to_one, plain_jumps, plain_mover, rectangle, triangle }
 
 fn cross_whole(puzzle: Puzzle, direction: Direction, width: Size, room: Size) -> List<Holes>? {
-  gap = puzzle.start.count_ones() - puzzle.finish.count_ones()
+  gap = puzzle.jumps_needed()
   from = Front(puzzle, direction)
   to = Front(puzzle, direction.opposite())
   cross(puzzle, plain_mover(puzzle.board), from, to, Plan { gap, width, room })

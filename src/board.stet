@@ -99,6 +99,10 @@ pub fn Jump.is_open(self, pegs: Holes) -> Bool {
 // Returns the pegs that are left after the jump.
 pub fn Jump.play(self, pegs: Holes) -> Holes { (pegs & ~only(@from) & ~only(@over)) | only(@to) }
 
+// Each jump removes one peg, so every solution has this many. It's negative if the finish has more
+// pegs than the start.
+pub fn Puzzle.jumps_needed(self) -> Int { @start.count_ones() - @finish.count_ones() }
+
 // Replays the jumps. Nothing is printed as a solution unless it passes this.
 pub fn Puzzle.is_solved_by(self, jumps: [Jump]) -> Bool {
   claim result == leads(@board, @start, jumps, @finish)

@@ -26,7 +26,7 @@ pub fn Obstacle.blocks(self, puzzle: Puzzle) -> Bool {
   proof true_obstacle_leaves_no_solution(self, puzzle)
 
   puzzle.start != puzzle.finish and match self {
-    :too_few_pegs => puzzle.start.count_ones() <= puzzle.finish.count_ones()
+    :too_few_pegs => puzzle.jumps_needed() <= 0
     :no_first_jump => not puzzle.board.jumps.any(jump => jump.is_open(puzzle.start))
     :no_last_jump => not puzzle.board.jumps.any(jump => may_have_been_last(jump, puzzle.finish))
     :parity(holes) => changes_parity_of(puzzle, holes)

@@ -24,7 +24,7 @@ pub fn find(puzzle: Puzzle) -> List<Middle> {
     any middle in result { middle.is_solvable(puzzle.board) }
   }
 
-  gap = puzzle.start.count_ones() - puzzle.finish.count_ones()
+  gap = puzzle.jumps_needed()
   firsts = follow(puzzle, :forward, gap)
   lasts = follow(puzzle, :backward, gap - firsts.depth)
   middles = pair_up(firsts.lines, lasts.lines)

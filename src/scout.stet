@@ -83,7 +83,7 @@ pub fn Scout.new(puzzle: Puzzle, terrain: Terrain, jumps: [Jump], direction: Dir
   }
 
   all = ~u64(0) >> (max_holes - puzzle.board.size())
-  gap = puzzle.start.count_ones() - puzzle.finish.count_ones()
+  gap = puzzle.jumps_needed()
   var scout = Scout { direction, jumps: copy jumps, start: views, goal: goal & all, gap }
   scout.learn_steps(terrain, bits)
   scout

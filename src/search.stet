@@ -69,7 +69,7 @@ pub fn run(puzzle: Puzzle, memory: Size) -> Outcome {
 
 // The number of jumps between the two edges.
 fn Search.gap(self) -> Int {
-  @puzzle.start.count_ones() - @puzzle.finish.count_ones() - @forward.depth() - @backward.depth()
+  @puzzle.jumps_needed() - @forward.depth() - @backward.depth()
 }
 
 fn Search.has_died_out(self) -> Bool { @forward.edge.size() == 0 or @backward.edge.size() == 0 }
@@ -130,8 +130,7 @@ spec fn Search.has_lost_nothing(self) -> Bool {
     and @backward.direction is :backward
     and @forward.has_every_solution(@puzzle, @mover)
     and @backward.has_every_solution(@puzzle, @mover)
-    and @forward.depth() + @backward.depth()
-      <= max(@puzzle.start.count_ones() - @puzzle.finish.count_ones(), 0)
+    and @forward.depth() + @backward.depth() <= max(@puzzle.jumps_needed(), 0)
 }
 
 proof fn fronts_share_a_position(search: Search) {

@@ -117,9 +117,7 @@ fn most_credit(puzzle: Puzzle, memory: Size) -> Int {
   scout_widths(widest_scout(puzzle.board, memory)).sum(width => price(puzzle, width))
 }
 
-fn price(puzzle: Puzzle, width: Size) -> Int {
-  credit_per_step * width * (puzzle.start.count_ones() - puzzle.finish.count_ones())
-}
+fn price(puzzle: Puzzle, width: Size) -> Int { credit_per_step * width * puzzle.jumps_needed() }
 
 fn setup_price(board: Board) -> Int { setup_per_entry * board.size() * board.jumps.size }
 
