@@ -180,11 +180,3 @@ pub proof fn total_after_jump(board: Board, weights: [Int], pegs: Holes, jump: J
     total_after_jump(board, weights[..last], pegs, jump)
   }
 }
-
-// With every weight at 1, the total is the number of pegs.
-pub proof fn jump_removes_one_peg(board: Board, ones: [Int], pegs: Holes, jump: Jump) {
-  require is_legal(board, pegs, jump), ones.size == max_holes, every one in ones { one == 1 }
-  claim total(ones, jump.play(pegs)) == total(ones, pegs) - 1
-
-  total_after_jump(board, ones, pegs, jump)
-}

@@ -105,13 +105,13 @@ pub proof fn length_is_known(board: Board, path: [Holes]) {
   }
 }
 
-spec fn path_of(pegs: Holes, jumps: [Jump]) -> [Holes] {
+pub spec fn path_of(pegs: Holes, jumps: [Jump]) -> [Holes] {
   claim result.size == jumps.size + 1 and result[0] == pegs
 
   if jumps.size == 0 { [pegs] } else { [pegs] + path_of(jumps[0].play(pegs), jumps[1..]) }
 }
 
-proof fn solution_is_a_game(board: Board, pegs: Holes, jumps: [Jump], finish: Holes) {
+pub proof fn solution_is_a_game(board: Board, pegs: Holes, jumps: [Jump], finish: Holes) {
   require leads(board, pegs, jumps, finish)
   claim joins(board, path_of(pegs, jumps), pegs, finish)
 

@@ -5,11 +5,11 @@
 part proofs/sieve
 
 import parallel
-import ./board { Board, Hole, Holes, Puzzle, has, total, total_after_jump }
-import ./game { can_reach, is_game, is_made, is_move, part_is_a_game }
+import ./board { Board, Hole, Holes, Puzzle, has, total }
+import ./game { can_reach, is_game }
 import ./layer { Layer }
 import ./mover { Direction }
-import ./obstacle { Weights, is_pagoda, never_gains, weigh }
+import ./obstacle { Weights, game_never_gains, is_pagoda, never_gains, weigh }
 import ./pagoda
 import ./position_set { holds, keep_where }
 

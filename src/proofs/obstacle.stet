@@ -10,7 +10,10 @@ proof fn true_obstacle_leaves_no_solution(found: Obstacle, puzzle: Puzzle) {
       :no_first_jump => {}  // A solution would have to begin with one.
       :no_last_jump => last_jump_shows(board, start, jumps, finish)
       :parity(holes) => parity_never_changes(board, holes, start, jumps, finish)
-      :pagoda(weights) => total_never_rises(board, weights, start, jumps, finish)
+      :pagoda(weights) => if leads(board, start, jumps, finish) {
+        solution_is_a_game(board, start, jumps, finish)
+        game_never_gains(board, weights, path_of(start, jumps))
+      }
       :piece(holes) => piece_keeps_a_peg(board, holes, start, jumps, finish)
     }
   }
@@ -83,19 +86,16 @@ proof fn count_with_one_more(holes: Holes, pegs: Holes, hole: Hole) {
   one_more_peg(pegs & holes, hole)
 }
 
-proof fn total_never_rises(
-  board: Board,
-  weights: [Int],
-  pegs: Holes,
-  jumps: [Jump],
-  finish: Holes,
-) {
-  require weights.size == board.size(), never_gains(board, weights)
-  claim if leads(board, pegs, jumps, finish) { total(weights, finish) <= total(weights, pegs) }
+pub proof fn game_never_gains(board: Board, weights: [Int], path: [Holes]) {
+  require weights.size == board.size(), never_gains(board, weights), is_game(board, path)
+  claim total(weights, path[path.size - 1]) <= total(weights, path[0])
 
-  if jumps.size > 0 and leads(board, pegs, jumps, finish) {
-    total_after_jump(board, weights, pegs, jumps[0])
-    total_never_rises(board, weights, jumps[0].play(pegs), jumps[1..], finish)
+  if path.size > 1 {
+    if board.jumps.first_where(jump => is_made(jump, path[0], path[1])) is some(jump) {
+      total_after_jump(board, weights, path[0], jump)
+    }
+
+    game_never_gains(board, weights, path[1..])
   }
 }
 

@@ -113,19 +113,6 @@ proof fn shares_add_up(
   totals_are_close(weights, pegs, goal)
 }
 
-proof fn game_never_gains(board: Board, weights: [Int], path: [Holes]) {
-  require weights.size == board.size(), never_gains(board, weights), is_game(board, path)
-  claim total(weights, path[path.size - 1]) <= total(weights, path[0])
-
-  if path.size > 1 {
-    if board.jumps.first_where(jump => is_made(jump, path[0], path[1])) is some(jump) {
-      total_after_jump(board, weights, path[0], jump)
-    }
-
-    game_never_gains(board, weights, path[1..])
-  }
-}
-
 proof fn alive_has_some_to_spare(
   board: Board,
   weights: [Int],
