@@ -89,6 +89,15 @@ pub inline fn only(hole: Hole) -> Holes { u64(1) << hole }
 
 pub inline fn has(holes: Holes, hole: Hole) -> Bool { (holes >> hole) & 1 == 1 }
 
+// Visits the bits that are set, from the lowest up.
+pub inline fn each_bit(bits: u64, visit: fn(Hole)) {
+  var left = bits
+  while left != 0 {
+    visit(left.trailing_zeros())
+    left &= left - 1
+  }
+}
+
 // Returns the three holes that the jump changes.
 pub fn Jump.holes(self) -> Holes { only(@from) | only(@over) | only(@to) }
 

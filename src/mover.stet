@@ -5,12 +5,11 @@
 // holes that follow each other along that axis are adjacent.
 part proofs/mover
 
-import ./board { Board, Grid, Hole, Holes, Jump, Place, Puzzle, has, max_holes, only }
+import ./board { Board, Grid, Hole, Holes, Jump, Place, Puzzle, each_bit, has, max_holes, only }
 import ./game { is_made, is_step, jump_flips_its_holes }
 import ./position_set { holds, keeps_all, post }
 import ./shuffle { Shuffle, same_holes }
 import ./symmetry { Symmetry, all_keep, are_sound, is_group, least_image, max_symmetries }
-import ./terrain { each_bit }
 
 // Going backward takes jumps back.
 pub type Direction = forward | backward

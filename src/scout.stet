@@ -5,9 +5,9 @@
 // Taking a jump back is the same as making it with the pegs and the empty holes swapped, so a scout
 // that goes backward swaps them, and then works just as one that goes forward.
 import masks
-import ./board { Hole, Holes, Jump, Puzzle, has, max_holes, only }
+import ./board { Hole, Holes, Jump, Puzzle, each_bit, has, max_holes, only }
 import ./mover { Direction, axis_order, steps }
-import ./terrain { Terrain, each_bit }
+import ./terrain { Terrain }
 
 // A position costs what the terrain asks for each hole where it differs from the goal. It also pays
 // for the length of those holes' border, and for the square of each family's surplus of pegs.
