@@ -21,8 +21,8 @@ pub data Error { line: Int, problem: Problem }
 
 data Line { number: Int, text: Str }
 
-// A hole, as it was drawn.
-data Mark { place: Place, has_peg: Bool }
+// An o or a period, which is a hole as it was drawn.
+data Glyph { place: Place, has_peg: Bool }
 
 // A caller that has a finish of its own can let the file leave that out, and then gets one with no
 // pegs.
@@ -62,19 +62,19 @@ pub fn parse(file: Str, needs_finish: Bool = true) -> Puzzle {
   finish_at = lines.find_where(line => line.text.trim() == "finish") else lines.size
   has_finish = finish_at < lines.size
   if needs_finish and not has_finish { fail Error { line: last_line, problem: :no_finish } }
-  start = read_marks(grid, lines[start_at].number, lines[start_at + 1..finish_at])
-  places = start.map(mark => mark.place)
+  start = read_glyphs(grid, lines[start_at].number, lines[start_at + 1..finish_at])
+  places = start.map(glyph => glyph.place)
   var puzzle = Puzzle { board: Board(grid, places), start: pegs_of(start), finish: 0 }
-  proof marks_show_pegs(lines[start_at + 1..finish_at], start, puzzle.board.places, puzzle.start)
+  proof glyphs_show_pegs(lines[start_at + 1..finish_at], start, puzzle.board.places, puzzle.start)
   if not has_finish { return puzzle }
 
-  finish = read_marks(grid, lines[finish_at].number, lines[finish_at + 1..])
-  if finish.map(mark => mark.place) != puzzle.board.places {
+  finish = read_glyphs(grid, lines[finish_at].number, lines[finish_at + 1..])
+  if finish.map(glyph => glyph.place) != puzzle.board.places {
     fail Error { line: lines[finish_at].number, problem: :different_holes }
   }
 
   puzzle.finish = pegs_of(finish)
-  proof marks_show_pegs(lines[finish_at + 1..], finish, puzzle.board.places, puzzle.finish)
+  proof glyphs_show_pegs(lines[finish_at + 1..], finish, puzzle.board.places, puzzle.finish)
   puzzle
 }
 
@@ -125,53 +125,53 @@ fn next_filled(lines: [Line], from: Size) -> Int? {
 }
 
 // Places are measured from the drawing's top left, so two drawings may be indented differently.
-fn read_marks(grid: Grid, heading_line: Int, rows: [Line]) -> List<Mark> {
-  claim if succeeds { is_tidy(grid, result.map(mark => mark.place)) }
+fn read_glyphs(grid: Grid, heading_line: Int, rows: [Line]) -> List<Glyph> {
+  claim if succeeds { is_tidy(grid, result.map(glyph => glyph.place)) }
   claim if succeeds {
-    any corner: Place { are_marks_of(rows, corner, result) }
+    any corner: Place { are_glyphs_of(rows, corner, result) }
   }
 
   claim never fails Error { problem: :unclear_comment, .. }
 
-  marks = find_marks(grid, rows)
-  left = marks.map(mark => mark.place.column).min()
+  glyphs = find_glyphs(grid, rows)
+  left = glyphs.map(glyph => glyph.place.column).min()
     else fail Error { line: heading_line, problem: :no_holes }
-  top = marks[0].place.row
-  moved = marks.map(mark => Mark {
-    ..mark,
-    place: Place { row: mark.place.row - top, column: mark.place.column - left },
+  top = glyphs[0].place.row
+  moved = glyphs.map(glyph => Glyph {
+    ..glyph,
+    place: Place { row: glyph.place.row - top, column: glyph.place.column - left },
   })
 
-  prove are_marks_of(rows, Place { row: top, column: left }, moved)
+  prove are_glyphs_of(rows, Place { row: top, column: left }, moved)
   moved
 }
 
-fn find_marks(grid: Grid, rows: [Line]) -> List<Mark> {
-  claim if succeeds { are_marks_of(rows, Place { row: 0, column: 0 }, result) }
-  claim if succeeds { is_tidy(grid, result.map(mark => mark.place)) }
+fn find_glyphs(grid: Grid, rows: [Line]) -> List<Glyph> {
+  claim if succeeds { are_glyphs_of(rows, Place { row: 0, column: 0 }, result) }
+  claim if succeeds { is_tidy(grid, result.map(glyph => glyph.place)) }
   claim never fails Error { problem: :unclear_comment, .. }
 
-  var marks = List<Mark>()
+  var glyphs = List<Glyph>()
   for row, line in rows {
     for column, symbol in line.text.bytes {
-      invariant are_marks_before(grid, rows, row, column, marks)
+      invariant are_glyphs_before(grid, rows, row, column, glyphs)
 
       if symbol == ' ' { continue }
-      mark = Mark { place: Place { row, column }, has_peg: symbol == 'o' }
+      glyph = Glyph { place: Place { row, column }, has_peg: symbol == 'o' }
       if symbol is not 'o' | '.' { fail Error { line: line.number, problem: :unknown_symbol } }
-      if problem_with(grid, marks, mark.place) is some(problem) {
+      if problem_with(grid, glyphs, glyph.place) is some(problem) {
         fail Error { line: line.number, problem }
       }
 
-      marks.push(mark)
+      glyphs.push(glyph)
     }
   }
 
-  marks
+  glyphs
 }
 
 // Says why a hole can't be added to the earlier ones, if it can't.
-fn problem_with(grid: Grid, earlier: [Mark], place: Place) -> Problem? {
+fn problem_with(grid: Grid, earlier: [Glyph], place: Place) -> Problem? {
   previous = (try earlier.last()).place
   down = place.row - previous.row
   right = place.column - previous.column
@@ -181,14 +181,14 @@ fn problem_with(grid: Grid, earlier: [Mark], place: Place) -> Problem? {
   if earlier.size == max_holes { :too_many_holes } else { none }
 }
 
-fn pegs_of(marks: [Mark]) -> Holes {
+fn pegs_of(glyphs: [Glyph]) -> Holes {
   claim every hole: Hole {
-    has(result, hole) == (hole < marks.size and marks[hole].has_peg)
+    has(result, hole) == (hole < glyphs.size and glyphs[hole].has_peg)
   }
 
   var pegs: Holes = 0
-  for hole, mark in marks {
-    if mark.has_peg { pegs |= only(hole) }
+  for hole, glyph in glyphs {
+    if glyph.has_peg { pegs |= only(hole) }
   }
 
   pegs
