@@ -72,7 +72,7 @@ proof fn masks_flip(pegs: Holes, from: Holes, over: Holes, to: Holes) {
   claim ~after & from == from and ~after & over == over and ~after & to == 0 by bits
 }
 
-pub proof fn one_more_peg(pegs: Holes, hole: Hole) {
+proof fn one_more_peg(pegs: Holes, hole: Hole) {
   claim if not has(pegs, hole) { (pegs | only(hole)).count_ones() == pegs.count_ones() + 1 }
 }
 

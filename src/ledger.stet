@@ -3,7 +3,7 @@
 part proofs/ledger
 
 import ./board { Board, Holes, Jump, has, jump_changes_three_holes }
-import ./game { is_game, is_made, joins, length_is_known, part_is_a_game }
+import ./game { is_game, is_made, joins, length_is_known }
 
 pub data Range { low: Int, high: Int }
 

@@ -6,7 +6,7 @@ import ./board {
   Board, Hole, Holes, Jump, Puzzle, has, is_legal, is_straight, leads, max_holes, only, total,
   total_after_jump,
 }
-import ./game { is_game, is_made, move_removes_one_peg, one_more_peg, path_of, solution_is_a_game }
+import ./game { is_game, is_made, move_removes_one_peg, path_of, solution_is_a_game }
 
 // A number for each hole.
 pub type Weights = List<Int>

@@ -2,8 +2,8 @@
 // pagoda function can't spare, so the rest is easier to rule out than the whole.
 import ./board { Board, Holes, Jump, Puzzle }
 import ./game {
-  can_reach, game_has_steps, is_made, is_step, jump_flips_its_holes, length_is_known,
-  part_is_a_game, position_at, solves,
+  can_reach, is_made, is_step, jump_flips_its_holes, length_is_known, part_is_a_game, position_at,
+  solves,
 }
 import ./mover { Direction }
 

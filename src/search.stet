@@ -6,12 +6,12 @@
 import ./beam
 import ./board { Board, Holes, Jump, Puzzle }
 import ./front { Front }
-import ./game { impossible_without_a_game, length_is_known, position_at, solves }
+import ./game { impossible_without_a_game, length_is_known, solves }
 import ./layer { OutOfMemory }
 import ./mover { Mover }
 import ./obstacle { is_impossible }
 import ./position_set { holds }
-import ./symmetry { least_image }
+import ./symmetry
 
 pub type Outcome = solved(List<Jump>) | exhausted(positions: Int) | out_of_memory
 

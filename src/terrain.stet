@@ -1,7 +1,7 @@
 // What the beams know about the lie of a board. It only steers them, so no answer rests on it.
 import math { tau }
 import random
-import ./board { Board, Hole, Holes, each_bit, has, max_holes, only }
+import ./board { Board, Holes, each_bit, max_holes, only }
 
 // These were chosen by trial, on 23 boards of 21 to 64 holes.
 const cost_per_hole = 10

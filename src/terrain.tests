@@ -1,3 +1,4 @@
+import ./board { has }
 import ./samples { Seed, drawn, rectangle }
 
 test "distances follow the lines that jumps take, and a hole that's cut off is far away" {

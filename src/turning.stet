@@ -21,7 +21,6 @@ pub fn layouts(board: Board) -> List<Layout> {
   var found = List<Layout>(), turned = board.places.map(place => point_at(grid, place))
   for turns in 0..if grid is :square { 4 } else { 6 } {
     invariant found.size == 2 * turns
-    invariant turns == 0 or are_moved(board, Motion { turns: 0, is_mirrored: false }, found[0])
     invariant are_moved(board, Motion { turns, is_mirrored: false }, turned)
     invariant every layout in found {
       any motion: Motion { are_moved(board, motion, layout) }

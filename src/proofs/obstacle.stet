@@ -78,12 +78,6 @@ proof fn count_with_one_more(holes: Holes, pegs: Holes, hole: Hole) {
   require not has(pegs, hole)
   claim ((pegs | only(hole)) & holes).count_ones()
     == (pegs & holes).count_ones() + Int(has(holes, hole))
-
-  prove (pegs | only(hole)) & holes
-    == if has(holes, hole) { (pegs & holes) | only(hole) } else { pegs & holes } by bits
-  prove not has(pegs & holes, hole) by bits
-
-  one_more_peg(pegs & holes, hole)
 }
 
 pub proof fn game_never_gains(board: Board, weights: [Int], path: [Holes]) {
