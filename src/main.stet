@@ -188,7 +188,7 @@ fn answer(puzzle: Puzzle, budget: Budget) -> u8 {
   claim if search.run returned :out_of_memory { result == exit_undecided or result == exit_trouble }
 
   // Asking the machine takes as long as deciding most puzzles, so it's left until the full search
-  // needs to know. What comes before that keeps to the 32 MB that are set aside for the program.
+  // needs to know. The shortcut takes little memory, and only keeps to the process's limit.
   claim memory.within_machine never called or search.run called
 
   verdict = solver.decide(puzzle, budget, limited => memory.within_machine(limited))
