@@ -1,7 +1,7 @@
 // How a solution is printed.
 import server/scenarios { run_command }
+import ../drawing
 import ../main { printed, run_drawn, with_tool }
-import ../samples
 import ../shortcut
 
 test "a solution is listed below a key to the holes" with scenarios {
@@ -42,11 +42,13 @@ test "a board in pieces can be solved, if each that has a peg keeps one" with sc
   })
 }
 
+const triangle_file: Str = embed "../../puzzles/triangle.txt"
+
+// The README begins with this puzzle and its answer.
 test "a solution from the full search is listed" with scenarios {
   with_tool(() => {
-    puzzle = samples.one_to_one(samples.triangle(5), 1, 1)
-    expect shortcut.run(puzzle, 1 << 30) is none
-    expect run_command("", input: samples.file_of(puzzle)) == printed(0, [
+    expect shortcut.run(drawing.parse(triangle_file), 1 << 30) is none
+    expect run_command("", input: triangle_file) == printed(0, [
       "Solved in 13 jumps. The holes are numbered like this:",
       "",
       "           1",
